@@ -1,0 +1,24 @@
+# Notes
+
+## Open questions
+SPEC.md is silent on these. Each says what the program does until the owner decides.
+- **Which offsets are allowed on each band?** The usual ones in the United States, from 10 m to
+  23 cm. A coordinating body that assigns odd splits needs them added to src/bands.stet.
+- **May the input fall outside the band?** No. 147.900 MHz with +600 kHz is refused, though +600 kHz
+  is an offset of 2 m.
+- **Which tone table is the standard one?** The 50 CTCSS tones from 67.0 to 254.1 Hz. Every system
+  has a tone, and there are no digital codes.
+- **May a link use the repeater's own input or output?** It isn't refused, since SPEC.md only keeps
+  links apart from each other. On the air it would jam the repeater, so the owner may want that rule.
+- **Does each system have its own trustee?** No. The service holds one club, and any of its trustees
+  may change any system. Every member sees all of a system, including its link frequencies.
+
+## Rules that must always hold
+1. Every site listens on the repeater's output plus its offset, exactly, in hertz.
+2. Every site uses the repeater's tone, and that tone is in the standard table.
+3. A repeater's offset is one that its band allows, and its input is in that band.
+4. No two links in a system share a frequency.
+5. A system always has at least one enabled receiver site.
+6. A change is saved for the whole system or not at all, and alters nothing that it didn't name,
+   apart from the settings that the sites copy.
+7. Only a trustee changes anything, and nobody outside the club sees anything.
