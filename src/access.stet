@@ -1,0 +1,47 @@
+// Who is calling, and which rows they may reach.
+
+import json { Json }
+import keys
+import sql { Row }
+import server/auth
+import server/http { Staff }
+import server/tables
+
+// In order of rank, since the library knows a role by its number. Each may do all that the ones
+// before it may.
+pub type Role = member | coordinator | trustee
+pub Role is Json
+pub Role is Row
+
+// Trustees are the server's staff.
+pub type Trustee = Staff<Text>
+
+data TokenOwner is Row { id: Int, role: Role }
+
+// The token in ADMIN_TOKEN signs in as a trustee who has no account, so that a club can't lock
+// itself out. Every other token is stored, as its hash.
+pub fn sign_in(request: http.SignInRequest, admin_token: keys.Key) -> auth.SignIn<Text> {
+  proof = auth.verify_key("ADMIN_TOKEN", request.bearer(), admin_token) catch e {
+    return auth.key_unavailable(e)
+  }
+
+  if proof is not none {
+    return auth.by_proof_lookup(proof, _ => :found("admin", Int(Role.trustee)))
+  }
+
+  auth.by_hash(request.bearer(), hash => {
+    owner = Accounts.whole().find_by_token<TokenOwner>("token_hash", hash) else return :unknown
+    :found("{owner.id}", Int(owner.role))
+  })
+}
+
+pub type Accounts {}
+
+Accounts is tables.OfMember {
+  name = "account"
+  member_column = "id"
+}
+
+pub fn accounts(trustee: Trustee) -> sql.Writable<Accounts, sql.Everyone> {
+  Accounts.whole().for_staff(trustee)
+}
