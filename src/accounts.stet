@@ -1,13 +1,19 @@
 // A trustee lets people into the service, by giving each a token.
 import json { Json }
+import sql { Row }
 import server/auth
-import server/db { Tx }
+import server/db { Page, Tx }
 import server/http
+import server/owned
 import server/row
 import server/verbs { Verbs }
 import ./access { Role, Trustee }
 
-pub fn add_routes(edit router: http.Router<Text>) { router.change("POST /accounts", add_account) }
+pub fn add_routes(edit router: http.Router<Text>) {
+  router.change("POST /accounts", add_account)
+  router.read("GET /accounts", list_accounts)
+  router.change("DELETE /accounts/:id", remove_account)
+}
 
 type Name = Text where 1 <= it.char_count() <= 100
 data NewAccount is Json { name: Name, role: Role }
@@ -21,4 +27,14 @@ fn add_account(trustee: Trustee, edit tx: Tx, new: NewAccount) -> http.Response 
     """))
 
   http.json(201, json.object().put("id", id).finish()).with_token("token", token)
+}
+
+data Account is Json, Row { id: Int, name: Text, role: Role }
+
+fn list_accounts(trustee: Trustee, wanted: owned.Wanted<100>) -> Page<Account> {
+  db.page<Account>(access.accounts(trustee).read_only(), "id", wanted.page())
+}
+
+fn remove_account(trustee: Trustee, edit tx: Tx, id: Int) {
+  tx.must_change("delete from {access.accounts(trustee)} where id = {id}")
 }

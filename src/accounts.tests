@@ -1,6 +1,6 @@
 import keys
 import server/scenarios { anonymous }
-import ./scenes { enroll, test_keys, with_server, with_token }
+import ./scenes { admin, enroll, test_keys, with_server, with_token }
 
 with scenarios
 with Keys, keys.KeyChecks = test_keys()
@@ -13,5 +13,20 @@ test "only a trustee adds accounts" {
     expect enroll("mel", "member").post("/accounts", body).status() == 403
     expect enroll("cora", "coordinator").post("/accounts", body).status() == 403
     expect enroll("tru", "trustee").post("/accounts", body).status() == 201
+  })
+}
+
+test "a removed account's token stops working" {
+  with_server(() => {
+    (tru, mel) = (enroll("tru", "trustee"), enroll("mel", "member"))
+    expect tru.get("/accounts").json_at("items")
+      == `[{"id":1,"name":"tru","role":"trustee"},{"id":2,"name":"mel","role":"member"}]`
+    expect mel.get("/accounts").status() == 403
+    expect mel.delete("/accounts/1").status() == 403
+
+    expect admin().delete("/accounts/1").status() == 204
+    expect tru.get("/accounts").status() == 401
+    expect admin().delete("/accounts/1").status() == 404
+    expect admin().get("/accounts").int_at("items.size") == 1
   })
 }
