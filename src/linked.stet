@@ -1,0 +1,80 @@
+// A linked system, which is a repeater and all of its receiver sites, and the rules that it keeps.
+// The rules are written from SPEC.md, apart from the edits that they judge. Don't merge the two.
+
+import json { Json }
+import sql { Row }
+import unicode
+import ./bands { Hertz, Offset }
+import ./tones { Tone }
+
+pub type Label = Text
+  where it.char_count() <= 100 and not unicode.trim(it).is_empty(),
+    "must have 1 to 100 characters, and can't be blank"
+
+// What the trustee says about the transmitter.
+pub data Repeater is Json, Row { name: Label, output_hz: Hertz, offset_hz: Offset, tone_hz: Tone }
+
+// What the trustee says about a site. It has none of the shared settings, so no request can.
+pub data SiteDetails is Json, Row {
+  location: Label,
+  county: Label,
+  antenna: Label,
+  link_path: Label,
+  link_hz: Hertz,
+  enabled: Bool = true,
+}
+
+// The last three fields are the site's copy of the shared settings.
+pub data Site is Row { details: SiteDetails, input_hz: Int, offset_hz: Offset, tone_hz: Tone }
+
+// A system that doesn't exist has no repeater and no sites. The sites' keys are their ids.
+pub data System { repeater: Repeater? = none, sites: Map<Int, Site> = Map() }
+
+pub fn Repeater.input_hz(self) -> Int { @output_hz + @offset_hz }
+
+// ## The rules
+
+pub fn System.is_valid(self) -> Bool {
+  @sites_share_the_input()
+    and @sites_share_a_standard_tone()
+    and @follows_the_band_plan()
+    and @links_are_apart()
+    and @has_an_enabled_site()
+}
+
+pub fn System.sites_share_the_input(self) -> Bool {
+  repeater = @repeater else return @sites.is_empty()
+  every _, site in @sites {
+    site.input_hz == repeater.output_hz + repeater.offset_hz
+      and site.offset_hz == repeater.offset_hz
+  }
+}
+
+pub fn System.sites_share_a_standard_tone(self) -> Bool {
+  repeater = @repeater else return true
+  tones.standard.has(repeater.tone_hz)
+    and every _, site in @sites { site.tone_hz == repeater.tone_hz }
+}
+
+pub fn System.follows_the_band_plan(self) -> Bool {
+  repeater = @repeater else return true
+  repeater.follows_the_band_plan()
+}
+
+pub fn Repeater.follows_the_band_plan(self) -> Bool {
+  band = bands.band_of(@output_hz) else return false
+  band.allows(@offset_hz) and band.low_hz <= @output_hz + @offset_hz <= band.high_hz
+}
+
+// A disabled site's link counts, so that enabling a site can never make two clash.
+pub fn System.links_are_apart(self) -> Bool {
+  every id, site in @sites {
+    every other_id, other in @sites {
+      id == other_id or site.details.link_hz != other.details.link_hz
+    }
+  }
+}
+
+pub fn System.has_an_enabled_site(self) -> Bool {
+  @repeater is none or any _, site in @sites { site.details.enabled }
+}

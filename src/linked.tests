@@ -1,0 +1,45 @@
+import ./samples { sample_repeater, sample_system }
+
+expect System {}.is_valid() and sample_system().is_valid()
+
+fn is_valid_after(damage: fn(edit System)) -> Bool {
+  var system = sample_system()
+  damage(edit system)
+  system.is_valid()
+}
+
+test "a site that's out of step isn't valid, even a disabled one" {
+  id = each(1, 2)
+  expect not is_valid_after(system => system.sites[id].input_hz += 1)
+  expect not is_valid_after(system => system.sites[id].offset_hz = 600_000)
+  expect not is_valid_after(system => system.sites[id].tone_hz = 103.5)
+}
+
+test "a shared tone still has to be a standard one" {
+  expect not is_valid_after(system => {
+    system.repeater = Repeater { ..sample_repeater(), tone_hz: 100.1 }
+    for id in [1, 2] { system.sites[id].tone_hz = 100.1 }
+  })
+}
+
+test "a pair has to follow the band plan" {
+  (output_hz, offset_hz) = each(
+    (146_940_000, -5_000_000),  // another band's offset
+    (146_940_000, 0),
+    (147_900_000, 600_000),   // an input above the band
+    (162_550_000, -600_000),  // no band
+  )
+
+  expect not is_valid_after(system => {
+    system.repeater = Repeater { ..sample_repeater(), output_hz, offset_hz }
+    for id in [1, 2] {
+      system.sites[id].input_hz = output_hz + offset_hz
+      system.sites[id].offset_hz = offset_hz
+    }
+  })
+}
+
+expect not is_valid_after(system => system.sites[2].details.link_hz = 420_100_000)
+expect not is_valid_after(system => system.sites[1].details.enabled = false)
+expect not is_valid_after(system => system.sites.clear())
+expect not is_valid_after(system => system.repeater = none)
