@@ -1,0 +1,73 @@
+// The changes that a trustee can make to a system. Each either keeps the rules, or is refused. One
+// that's refused may leave its System partly changed, since that's never saved.
+
+import maps
+import ./bands
+import ./linked { Repeater, Site, SiteDetails, System }
+import ./tones
+
+// A quota, since each change loads the whole system.
+pub const max_sites = 100
+
+pub type Refusal =
+  | no_such_system
+  | output_in_no_band
+  | offset_not_allowed
+  | input_outside_band
+  | tone_not_standard
+  | link_frequency_taken
+  | no_enabled_site
+  | too_many_sites
+
+// Makes a system with its first sites.
+pub fn new_system(repeater: Repeater, sites: [SiteDetails]) -> System {
+  claim if succeeds { result.is_valid() }
+  claim if succeeds {
+    result.repeater == repeater and result.sites.size == sites.size
+  }
+
+  claim if succeeds {
+    every details in sites {
+      any _, site in result.sites { site.details == details }
+    }
+  }
+
+  check_repeater(repeater)
+  var system = System { repeater }
+  for details in sites { add_site(edit system, details) }
+  check_enabled(system)
+  system
+}
+
+// The new site copies the shared settings from the repeater.
+pub fn add_site(edit system: System, details: SiteDetails) {
+  repeater = system.repeater else fail Refusal.no_such_system
+  if system.sites.size >= max_sites { fail Refusal.too_many_sites }
+  if system.sites.any((_, site) => site.details.link_hz == details.link_hz) {
+    fail Refusal.link_frequency_taken
+  }
+
+  maps.add(edit system.sites, following(repeater, details))
+}
+
+fn following(repeater: Repeater, details: SiteDetails) -> Site {
+  Site {
+    details,
+    input_hz: repeater.input_hz(),
+    offset_hz: repeater.offset_hz,
+    tone_hz: repeater.tone_hz,
+  }
+}
+
+fn check_repeater(repeater: Repeater) {
+  claim succeeds == (repeater.follows_the_band_plan() and tones.standard.has(repeater.tone_hz))
+
+  band = bands.band_of(repeater.output_hz) else fail Refusal.output_in_no_band
+  if not band.allows(repeater.offset_hz) { fail Refusal.offset_not_allowed }
+  if not band.has(repeater.input_hz()) { fail Refusal.input_outside_band }
+  if not tones.standard.has(repeater.tone_hz) { fail Refusal.tone_not_standard }
+}
+
+fn check_enabled(system: System) {
+  if not system.sites.any((_, site) => site.details.enabled) { fail Refusal.no_enabled_site }
+}
