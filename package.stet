@@ -6,4 +6,4 @@ limits src/main.stet
   may connect to $DATABASE_URL
 
   only src/access may use server/tables
-  nobody may use db.unchecked
+  only src/stored may use db.unchecked

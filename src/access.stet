@@ -4,7 +4,8 @@ import json { Json }
 import keys
 import sql { Row }
 import server/auth
-import server/http { Staff }
+import server/http { SignedIn, Staff }
+import server/row_ids
 import server/tables
 
 // In order of rank, since the library knows a role by its number. Each may do all that the ones
@@ -12,6 +13,9 @@ import server/tables
 pub type Role = member | coordinator | trustee
 pub Role is Json
 pub Role is Row
+
+// Anyone who has a token, whatever their role.
+pub type Member = SignedIn<Text>
 
 // Trustees are the server's staff.
 pub type Trustee = Staff<Text>
@@ -45,3 +49,24 @@ Accounts is tables.OfMember {
 pub fn accounts(trustee: Trustee) -> sql.Writable<Accounts, sql.Everyone> {
   Accounts.whole().for_staff(trustee)
 }
+
+// Anyone in the club may read every system. They're written only by stored.stet, a whole system at
+// a time.
+pub type Repeaters {}
+Repeaters is tables.Shared { name = "repeater" }
+
+pub Repeaters is row_ids.Table {
+  Key = Int
+  fn column() -> row_ids.Column { Repeaters.whole().ids_in("id") }
+}
+
+pub type Sites {}
+Sites is tables.Shared { name = "site" }
+
+pub Sites is row_ids.Table {
+  Key = Int
+  fn column() -> row_ids.Column { Sites.whole().ids_in("id") }
+}
+
+pub fn repeaters(_: Member) -> sql.Rows<Repeaters> { Repeaters.rows().read_only() }
+pub fn sites(_: Member) -> sql.Rows<Sites> { Sites.rows().read_only() }

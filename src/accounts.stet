@@ -15,11 +15,11 @@ pub fn add_routes(edit router: http.Router<Text>) {
   router.change("DELETE /accounts/:id", remove_account)
 }
 
-type Name = Text where 1 <= it.char_count() <= 100
-data NewAccount is Json { name: Name, role: Role }
+pub type Name = Text where 1 <= it.char_count() <= 100
+pub data NewAccount is Json { name: Name, role: Role }
 
 // Only the token's hash is stored, so this reply is the one time that it's shown.
-fn add_account(trustee: Trustee, edit tx: Tx, new: NewAccount) -> http.Response {
+pub fn add_account(trustee: Trustee, edit tx: Tx, new: NewAccount) -> http.Response {
   token = auth.new_token()
   id = row.required(tx.execute_one<Int>("""
     insert into {access.accounts(trustee)} (name, role, token_hash)
@@ -35,6 +35,6 @@ fn list_accounts(trustee: Trustee, wanted: owned.Wanted<100>) -> Page<Account> {
   db.page<Account>(access.accounts(trustee).read_only(), "id", wanted.page())
 }
 
-fn remove_account(trustee: Trustee, edit tx: Tx, id: Int) {
+pub fn remove_account(trustee: Trustee, edit tx: Tx, id: Int) {
   tx.must_change("delete from {access.accounts(trustee)} where id = {id}")
 }

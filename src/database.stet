@@ -1,5 +1,6 @@
 // The tables.
 import server/db
+import server/db_group
 import server/idempotency_sql
 
 pub type Migrations {}
@@ -18,6 +19,31 @@ pub Migrations is db.Schema {
           name text not null,
           role text not null,
           token_hash bytea not null unique)
+        """,
+    ),
+    db_group.create_table,
+    db.step(
+      "create_repeater_and_site",
+      """
+        create table repeater (
+          id bigserial primary key,
+          name text not null,
+          output_hz bigint not null,
+          offset_hz bigint not null,
+          tone_hz numeric(4, 1) not null);
+        create table site (
+          id bigserial primary key,
+          repeater_id bigint not null references repeater,
+          location text not null,
+          county text not null,
+          antenna text not null,
+          link_path text not null,
+          link_hz bigint not null,
+          enabled boolean not null,
+          input_hz bigint not null,
+          offset_hz bigint not null,
+          tone_hz numeric(4, 1) not null);
+        create index site_by_repeater on site (repeater_id, id)
         """,
     ),
   ]

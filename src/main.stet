@@ -10,9 +10,15 @@ import server/http
 import ./access { Role }
 import ./accounts
 import ./database
+import ./stored
+import ./systems
+
+// Every write to a system goes through the one function that's proved to keep its rules.
+claim never uses Db.write except [stored.update, accounts.add_account, accounts.remove_account]
 
 fn add_routes(edit router: http.Router<Text>) {
   accounts.add_routes(edit router)
+  systems.add_routes(edit router)
   router.health("/healthz", () => true)
 }
 

@@ -2,7 +2,7 @@
 import json
 import keys { FakeKeys }
 import server/db { Schema }
-import server/scenarios { TestClient, as_user }
+import server/scenarios { Reply, TestClient, as_user }
 import server/test_db
 import ./database
 import ./main
@@ -26,3 +26,35 @@ pub fn enroll(name: Str, role: Str) -> TestClient {
   body = json.object().put("name", name).put("role", role).finish()
   with_token(name, admin().post("/accounts", body).text_at("token"))
 }
+
+pub fn site_json(link_hz: Int, county: Str = "King", enabled: Bool = true) -> Text {
+  json.object()
+    .put("location", "Bald Hill")
+    .put("county", county)
+    .put("antenna", "Four dipoles")
+    .put("link_path", "Yagi to the main site")
+    .put("link_hz", link_hz)
+    .put("enabled", enabled)
+    .finish()
+}
+
+pub fn system_json(
+  sites: [Text],
+  name: Str = "W7ABC",
+  output_hz: Int = 146_940_000,
+  offset_hz: Int = -600_000,
+  tone_hz: Str = "100.0",
+) -> Text {
+  `{"name":`
+    + "{json.quote(name)},\"output_hz\":{output_hz},\"offset_hz\":{offset_hz},"
+    + "\"tone_hz\":{tone_hz},\"sites\":[{sites.join(",")}]\}"
+}
+
+// Adds a system with a site for each link, and returns its path.
+pub fn set_up_system(links_hz: [Int]) -> Text {
+  body = system_json(links_hz.map(link_hz => site_json(link_hz)))
+  "/systems/{admin().post("/systems", body).int_at("id")}"
+}
+
+// Returns a refusal's status and code.
+pub fn refusal(reply: Reply) -> Text { "{reply.status()} {reply.text_at("code")}" }

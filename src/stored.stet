@@ -1,0 +1,73 @@
+// Loads and saves a system as one record.
+
+import error
+import sql { Row }
+import server/db { Tx }
+import server/db_group
+import ./access { Member, Trustee }
+import ./edits { Refusal }
+import ./linked { Repeater, Site, System }
+
+// Locks the system, calls `change` on it, and saves the difference. Returns the system as it's now
+// stored. A system that doesn't exist is given as an empty one, so this also creates and deletes.
+pub fn update(
+  _: Trustee,
+  edit tx: Tx,
+  id: Int,
+  change: pure fn(edit System) fails Refusal | error.Error,
+) -> System {
+  key = db_group.key(["{id}"])
+  (_, saved) = db_group.update(edit tx, key, System {}, tables_of, System.is_valid, system => {
+    keep_rules(edit system, change)
+  }) catch Refusal(refusal) {
+    fail error_for(refusal)
+  }
+
+  saved
+}
+
+fn tables_of(edit system: System, edit tables: db_group.Tables) {
+  tables.row("repeater (id)", edit system.repeater)
+  tables.rows("site (repeater_id, id)", edit system.sites)
+}
+
+// These are rules 1 to 5 of NOTES.md. They're proved for each change that the program passes, so a
+// new route that could break one doesn't get past the prover.
+fn keep_rules(edit system: System, change: pure fn(edit System) fails Refusal | error.Error) {
+  claim if succeeds and (old system).is_valid() { system.sites_share_the_input() }
+  claim if succeeds and (old system).is_valid() { system.sites_share_a_standard_tone() }
+  claim if succeeds and (old system).is_valid() { system.follows_the_band_plan() }
+  claim if succeeds and (old system).is_valid() { system.links_are_apart() }
+  claim if succeeds and (old system).is_valid() { system.has_an_enabled_site() }
+
+  change(edit system)
+}
+
+fn error_for(refusal: Refusal) -> error.Error {
+  (status, reason): (u16, error.Sentence) = match refusal {
+    :no_such_system => (404, "there's no such system")
+    :output_in_no_band => (422, "the output isn't in a band that has repeaters")
+    :offset_not_allowed => (422, "that offset isn't allowed on the output's band")
+    :input_outside_band => (422, "that offset would put the input outside the band")
+    :tone_not_standard => (422, "that tone isn't in the standard table")
+    :link_frequency_taken => (409, "another link in this system has that frequency")
+    :no_enabled_site => (409, "a system needs at least one enabled site")
+    :too_many_sites => (409, "a system may have at most {edits.max_sites} sites")
+  }
+
+  error.new(status, reason, code: "{refusal}")
+}
+
+// Reserves the id for a new system.
+pub fn next_id(edit tx: Tx) -> Int { db_group.next_id(edit tx, "repeater (id)") }
+
+data SiteRow is Row { id: Int, site: Site }
+
+// Reads a system without locking it, so `tx` has to be a snapshot.
+pub fn load(member: Member, edit tx: Tx, id: Int) -> System {
+  repeater = tx.one<Repeater>("select * from {access.repeaters(member)} where id = {id}")
+    else fail error_for(:no_such_system)
+  rows =
+    tx.all<SiteRow>("select * from {access.sites(member)} where repeater_id = {id} order by id")
+  System { repeater, sites: Map.of(rows, row => (row.id, copy row.site)) }
+}

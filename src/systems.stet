@@ -1,0 +1,37 @@
+// The routes that show and change one system.
+import error
+import format { Flat }
+import json { Json }
+import server/db { Tx }
+import server/http { Created }
+import server/verbs { Verbs }
+import ./access { Member, Trustee }
+import ./edits
+import ./linked { Repeater, SiteDetails }
+import ./stored
+import ./views { SystemView }
+
+pub fn add_routes(edit router: http.Router<Text>) {
+  // This leaves room for the most sites, with the longest texts, escaped in the longest way.
+  router.with(http.Options { max_body: 1 << 20 }, group => {
+    group.change("POST /systems", add_system)
+  })
+
+  router.query("GET /systems/:id", show_system)
+}
+
+data NewSystem is Json { repeater: Flat<Repeater>, sites: List<SiteDetails> }
+
+fn add_system(trustee: Trustee, edit tx: Tx, new: NewSystem) -> Created<SystemView> {
+  id = stored.next_id(edit tx)
+  saved = stored.update(trustee, edit tx, id, system => {
+    if system.repeater is not none { fail error.other("a new system's id was already in use") }
+    system = edits.new_system(new.repeater.value, new.sites)
+  })
+
+  Created(views.of_system(id, saved))
+}
+
+fn show_system(member: Member, edit tx: Tx, id: Int) -> SystemView {
+  views.of_system(id, stored.load(member, edit tx, id))
+}

@@ -1,0 +1,57 @@
+import keys
+import server/scenarios { kill, start }
+import server/test_db
+import ./scenes { admin, enroll, refusal, site_json, system_json, test_keys, with_server }
+
+with scenarios
+with Keys, keys.KeyChecks = test_keys()
+
+test "a new system is saved with its sites, and a member can read it after a restart" {
+  with_server(() => {
+    mel = enroll("mel", "member")
+    added = admin().post("/systems", system_json([site_json(420_100_000)]))
+    expect added.status() == 201
+    expect added.body
+      == `{"id":1,"name":"W7ABC","band":"2m","output_hz":146940000,`
+        + `"offset_hz":-600000,"input_hz":146340000,"tone_hz":100.0,"sites":[{"id":1,`
+        + `"location":"Bald Hill","county":"King","antenna":"Four dipoles",`
+        + `"link_path":"Yagi to the main site","link_hz":420100000,"enabled":true,`
+        + `"input_hz":146340000,"offset_hz":-600000,"tone_hz":100.0}]}`
+
+    kill()
+    start([])
+    expect mel.get("/systems/1").body == added.body
+    expect refusal(mel.get("/systems/2")) == "404 no_such_system"
+  })
+}
+
+test "a new system that breaks a rule is refused, and nothing is saved" {
+  with_server(() => {
+    one: List<Text> = [site_json(420_100_000)]
+    for (body, expected) in [
+      (system_json(one, output_hz: 162_550_000), "422 output_in_no_band"),
+      (system_json(one, offset_hz: 5_000_000), "422 offset_not_allowed"),
+      (system_json(one, output_hz: 144_100_000), "422 input_outside_band"),
+      (system_json(one, tone_hz: "100.1"), "422 tone_not_standard"),
+      (system_json(one + one), "409 link_frequency_taken"),
+      (system_json([]), "409 no_enabled_site"),
+      (system_json([site_json(420_100_000, enabled: false)]), "409 no_enabled_site"),
+    ] {
+      expect refusal(admin().post("/systems", body)) == expected
+    }
+
+    for body in [
+      system_json(one, name: " "),
+      system_json(one, name: "x".repeat(101)),
+      system_json(one, name: "a\u{0}b"),
+      system_json(one, tone_hz: "100.04"),
+      system_json(one, output_hz: Int.max_value()),
+      system_json(one, offset_hz: Int.min_value()),
+      system_json([site_json(0)]),
+    ] {
+      expect admin().post("/systems", body).status() == 400
+    }
+
+    expect test_db.rows("select id from repeater union all select id from site").is_empty()
+  })
+}

@@ -1,0 +1,61 @@
+// A system as replies show it.
+
+import json { Json }
+import server/row_ids { Id }
+import ./access { Repeaters, Sites }
+import ./bands
+import ./linked { Repeater, Site, SiteDetails, System }
+import ./tones { Tone }
+
+pub data SystemView is Json {
+  id: Id<Repeaters>,
+  name: Text,
+  band: Text?,
+  output_hz: Int,
+  offset_hz: Int,
+  input_hz: Int,
+  tone_hz: Tone,
+  sites: List<SiteView>,
+}
+
+pub data SiteView is Json {
+  id: Id<Sites>,
+  location: Text,
+  county: Text,
+  antenna: Text,
+  link_path: Text,
+  link_hz: Int,
+  enabled: Bool,
+  input_hz: Int,
+  offset_hz: Int,
+  tone_hz: Tone,
+}
+
+pub fn of_system(id: Int, system: System) -> SystemView {
+  repeater = system.repeater else panic("only a system that exists is shown")
+  SystemView {
+    id: Id<Repeaters>(id),
+    name: repeater.name,
+    band: bands.band_of(repeater.output_hz)?.label,
+    output_hz: repeater.output_hz,
+    offset_hz: repeater.offset_hz,
+    input_hz: repeater.input_hz(),
+    tone_hz: repeater.tone_hz,
+    sites: system.sites.map((site_id, site) => of_site(site_id, site)),
+  }
+}
+
+pub fn of_site(id: Int, site: Site) -> SiteView {
+  SiteView {
+    id: Id<Sites>(id),
+    location: site.details.location,
+    county: site.details.county,
+    antenna: site.details.antenna,
+    link_path: site.details.link_path,
+    link_hz: site.details.link_hz,
+    enabled: site.details.enabled,
+    input_hz: site.input_hz,
+    offset_hz: site.offset_hz,
+    tone_hz: site.tone_hz,
+  }
+}
