@@ -39,9 +39,29 @@ pub fn new_system(repeater: Repeater, sites: [SiteDetails]) -> System {
   system
 }
 
+// Gives the repeater a new name, pair or tone. Every site follows, whether or not it's enabled.
+pub fn set_repeater(edit system: System, repeater: Repeater) {
+  // Nothing about the sites can stand in the way of a lawful assignment.
+  claim succeeds
+    == ((old system).repeater is not none
+      and repeater.follows_the_band_plan()
+      and tones.standard.has(repeater.tone_hz))
+  claim if succeeds { system.repeater == repeater }
+
+  // No site is lost or gained, and each keeps its own details.
+  claim every id: Int {
+    system.sites.get(id)?.details == (old system).sites.get(id)?.details
+  }
+
+  _ = repeater_of(system)
+  check_repeater(repeater)
+  system.repeater = repeater
+  for _, edit site in system.sites { site = following(repeater, site.details) }
+}
+
 // The new site copies the shared settings from the repeater.
 pub fn add_site(edit system: System, details: SiteDetails) {
-  repeater = system.repeater else fail Refusal.no_such_system
+  repeater = repeater_of(system)
   if system.sites.size >= max_sites { fail Refusal.too_many_sites }
   if system.sites.any((_, site) => site.details.link_hz == details.link_hz) {
     fail Refusal.link_frequency_taken
@@ -49,6 +69,8 @@ pub fn add_site(edit system: System, details: SiteDetails) {
 
   maps.add(edit system.sites, following(repeater, details))
 }
+
+pub fn repeater_of(system: System) -> Repeater { system.repeater else fail Refusal.no_such_system }
 
 fn following(repeater: Repeater, details: SiteDetails) -> Site {
   Site {

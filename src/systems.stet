@@ -3,7 +3,7 @@ import error
 import format { Flat }
 import json { Json }
 import server/db { Tx }
-import server/http { Created }
+import server/http { Created, Patch }
 import server/verbs { Verbs }
 import ./access { Member, Trustee }
 import ./edits
@@ -18,6 +18,7 @@ pub fn add_routes(edit router: http.Router<Text>) {
   })
 
   router.query("GET /systems/:id", show_system)
+  router.change("PATCH /systems/:id", change_system)
 }
 
 data NewSystem is Json { repeater: Flat<Repeater>, sites: List<SiteDetails> }
@@ -34,4 +35,14 @@ fn add_system(trustee: Trustee, edit tx: Tx, new: NewSystem) -> Created<SystemVi
 
 fn show_system(member: Member, edit tx: Tx, id: Int) -> SystemView {
   views.of_system(id, stored.load(member, edit tx, id))
+}
+
+// The patch is applied under the system's lock, so it can't undo another that came at the same
+// time.
+fn change_system(trustee: Trustee, edit tx: Tx, id: Int, patch: Patch<Repeater>) -> SystemView {
+  saved = stored.update(trustee, edit tx, id, system => {
+    edits.set_repeater(edit system, patch.applied_to(edits.repeater_of(system)))
+  })
+
+  views.of_system(id, saved)
 }

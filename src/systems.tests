@@ -1,7 +1,9 @@
 import keys
 import server/scenarios { kill, start }
 import server/test_db
-import ./scenes { admin, enroll, refusal, site_json, system_json, test_keys, with_server }
+import ./scenes {
+  admin, set_up_system, enroll, refusal, site_json, system_json, test_keys, with_server,
+}
 
 with scenarios
 with Keys, keys.KeyChecks = test_keys()
@@ -53,5 +55,47 @@ test "a new system that breaks a rule is refused, and nothing is saved" {
     }
 
     expect test_db.rows("select id from repeater union all select id from site").is_empty()
+  })
+}
+
+fn stored_settings() -> List<Text> {
+  test_db.rows("select concat_ws(' ', input_hz, offset_hz, tone_hz) from site order by id")
+    .map(row => row[0] else panic("concat_ws is never null"))
+}
+
+test "a new pair or tone is given once, and every site of that system follows" {
+  with_server(() => {
+    _ = admin().post("/systems", system_json([site_json(1), site_json(2, enabled: false)]))
+    _ = set_up_system([1])
+    other = "146340000 -600000 100.0"
+
+    expect admin().patch("/systems/1", `{"tone_hz":123}`).text_at("sites.1.tone_hz") == "123.0"
+    expect stored_settings() == ["146340000 -600000 123.0", "146340000 -600000 123.0", other]
+
+    moved = admin().patch("/systems/1", `{"output_hz":442500000,"offset_hz":5000000}`)
+    expect moved.text_at("band") == "70cm" and moved.text_at("name") == "W7ABC"
+    expect stored_settings() == ["447500000 5000000 123.0", "447500000 5000000 123.0", other]
+    expect admin().get("/systems/1").body == moved.body
+  })
+}
+
+test "a refused change to the repeater changes nothing" {
+  with_server(() => {
+    path = set_up_system([1, 2])
+    before = admin().get(path).body
+    for (body, expected) in [
+      (`{"name":"Moved","output_hz":442500000}`, "422 offset_not_allowed"),
+      (`{"output_hz":147960000,"offset_hz":600000}`, "422 input_outside_band"),
+      (`{"output_hz":146820000,"tone_hz":99.9}`, "422 tone_not_standard"),
+    ] {
+      expect refusal(admin().patch(path, body)) == expected
+    }
+
+    for body in [`{"input_hz":146000000}`, `{"tone_hz":null}`, `{"sites":[]}`, `[]`] {
+      expect admin().patch(path, body).status() == 400
+    }
+
+    expect admin().get(path).body == before
+    expect refusal(admin().patch("/systems/2", `{"name":"W7XYZ"}`)) == "404 no_such_system"
   })
 }
