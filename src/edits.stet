@@ -11,6 +11,7 @@ pub const max_sites = 100
 
 pub type Refusal =
   | no_such_system
+  | no_such_site
   | output_in_no_band
   | offset_not_allowed
   | input_outside_band
@@ -61,13 +62,69 @@ pub fn set_repeater(edit system: System, repeater: Repeater) {
 
 // The new site copies the shared settings from the repeater.
 pub fn add_site(edit system: System, details: SiteDetails) {
-  repeater = repeater_of(system)
-  if system.sites.size >= max_sites { fail Refusal.too_many_sites }
-  if system.sites.any((_, site) => site.details.link_hz == details.link_hz) {
-    fail Refusal.link_frequency_taken
+  claim succeeds
+    == ((old system).repeater is not none
+      and (old system).sites.size < max_sites
+      and every _, site in (old system).sites { site.details.link_hz != details.link_hz })
+  claim if succeeds {
+    system.sites.size == (old system).sites.size + 1
+      and any _, site in system.sites { site.details == details }
   }
 
+  claim system.repeater == (old system).repeater
+  claim every id, site in (old system).sites { system.sites.get(id) == site }
+
+  repeater = repeater_of(system)
+  if system.sites.size >= max_sites { fail Refusal.too_many_sites }
+  check_link_is_free(system, details.link_hz, none)
   maps.add(edit system.sites, following(repeater, details))
+}
+
+pub fn set_site(edit system: System, id: Int, details: SiteDetails) {
+  claim succeeds
+    == ((old system).repeater is not none
+      and (old system).sites.has(id)
+      and (details.enabled or has_another_enabled(old system, id))
+      and every other_id, other in (old system).sites {
+        other_id == id or other.details.link_hz != details.link_hz
+      })
+
+  claim if succeeds { system.sites.get(id)?.details == details }
+  claim changes_only(old system, system, id)
+
+  repeater = repeater_of(system)
+  _ = details_of(system, id)
+  check_link_is_free(system, details.link_hz, id)
+  system.sites[id] = following(repeater, details)
+  check_enabled(system)
+}
+
+pub fn remove_site(edit system: System, id: Int) {
+  claim succeeds
+    == ((old system).repeater is not none
+      and (old system).sites.has(id)
+      and has_another_enabled(old system, id))
+  claim if succeeds { not system.sites.has(id) }
+  claim changes_only(old system, system, id)
+
+  _ = details_of(system, id)
+  _ = system.sites.swap_remove(id)
+  check_enabled(system)
+}
+
+spec fn has_another_enabled(system: System, id: Int) -> Bool {
+  any other_id, other in system.sites { other_id != id and other.details.enabled }
+}
+
+spec fn changes_only(before: System, after: System, id: Int) -> Bool {
+  after.repeater == before.repeater and every other: Int {
+    other == id or after.sites.get(other) == before.sites.get(other)
+  }
+}
+
+pub fn details_of(system: System, id: Int) -> SiteDetails {
+  _ = repeater_of(system)
+  system.sites.get(id)?.details else fail Refusal.no_such_site
 }
 
 pub fn repeater_of(system: System) -> Repeater { system.repeater else fail Refusal.no_such_system }
@@ -88,6 +145,13 @@ fn check_repeater(repeater: Repeater) {
   if not band.allows(repeater.offset_hz) { fail Refusal.offset_not_allowed }
   if not band.has(repeater.input_hz()) { fail Refusal.input_outside_band }
   if not tones.standard.has(repeater.tone_hz) { fail Refusal.tone_not_standard }
+}
+
+// A site that's being changed may keep its own frequency, so its id is `own_id`.
+fn check_link_is_free(system: System, link_hz: Int, own_id: Int?) {
+  if system.sites.any((id, site) => id != own_id and site.details.link_hz == link_hz) {
+    fail Refusal.link_frequency_taken
+  }
 }
 
 fn check_enabled(system: System) {

@@ -10,6 +10,7 @@ import server/http
 import ./access { Role }
 import ./accounts
 import ./database
+import ./sites
 import ./stored
 import ./systems
 
@@ -19,6 +20,7 @@ claim never uses Db.write except [stored.update, accounts.add_account, accounts.
 fn add_routes(edit router: http.Router<Text>) {
   accounts.add_routes(edit router)
   systems.add_routes(edit router)
+  sites.add_routes(edit router)
   router.health("/healthz", () => true)
 }
 

@@ -46,6 +46,7 @@ fn keep_rules(edit system: System, change: pure fn(edit System) fails Refusal | 
 fn error_for(refusal: Refusal) -> error.Error {
   (status, reason): (u16, error.Sentence) = match refusal {
     :no_such_system => (404, "there's no such system")
+    :no_such_site => (404, "this system has no such site")
     :output_in_no_band => (422, "the output isn't in a band that has repeaters")
     :offset_not_allowed => (422, "that offset isn't allowed on the output's band")
     :input_outside_band => (422, "that offset would put the input outside the band")
