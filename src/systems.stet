@@ -7,7 +7,7 @@ import server/http { Created, Patch }
 import server/verbs { Verbs }
 import ./access { Member, Trustee }
 import ./edits
-import ./linked { Repeater, SiteDetails }
+import ./linked { Repeater, SiteDetails, System }
 import ./stored
 import ./views { SystemView }
 
@@ -19,6 +19,7 @@ pub fn add_routes(edit router: http.Router<Text>) {
 
   router.query("GET /systems/:id", show_system)
   router.change("PATCH /systems/:id", change_system)
+  router.change("DELETE /systems/:id", remove_system)
 }
 
 data NewSystem is Json { repeater: Flat<Repeater>, sites: List<SiteDetails> }
@@ -45,4 +46,11 @@ fn change_system(trustee: Trustee, edit tx: Tx, id: Int, patch: Patch<Repeater>)
   })
 
   views.of_system(id, saved)
+}
+
+fn remove_system(trustee: Trustee, edit tx: Tx, id: Int) {
+  _ = stored.update(trustee, edit tx, id, system => {
+    _ = edits.repeater_of(system)
+    system = System {}
+  })
 }

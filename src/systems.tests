@@ -99,3 +99,14 @@ test "a refused change to the repeater changes nothing" {
     expect refusal(admin().patch("/systems/2", `{"name":"W7XYZ"}`)) == "404 no_such_system"
   })
 }
+
+test "a system is removed with its sites, and no others" {
+  with_server(() => {
+    (path, other_path) = (set_up_system([1, 2]), set_up_system([1]))
+    other = admin().get(other_path).body
+    expect admin().delete(path).status() == 204
+    expect refusal(admin().get(path)) == "404 no_such_system"
+    expect refusal(admin().delete(path)) == "404 no_such_system"
+    expect stored_settings().size == 1 and admin().get(other_path).body == other
+  })
+}
