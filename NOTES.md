@@ -22,3 +22,10 @@ SPEC.md is silent on these. Each says what the program does until the owner deci
 6. A change is saved for the whole system or not at all, and alters nothing that it didn't name,
    apart from the settings that the sites copy.
 7. Only a trustee changes anything, and nobody outside the club sees anything.
+
+## Other rules
+- A disabled site still follows the shared settings, keeps its link frequency from other sites, and
+  counts in a search by county.
+- Links in different systems may share a frequency, and so may two systems' pairs and names.
+- Two sites trade link frequencies by way of a spare one, since each request changes one site.
+- A county matches by its whole name, ignoring case and spaces at either end.

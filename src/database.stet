@@ -36,6 +36,7 @@ pub Migrations is db.Schema {
           repeater_id bigint not null references repeater,
           location text not null,
           county text not null,
+          county_key text not null,
           antenna text not null,
           link_path text not null,
           link_hz bigint not null,
@@ -43,7 +44,8 @@ pub Migrations is db.Schema {
           input_hz bigint not null,
           offset_hz bigint not null,
           tone_hz numeric(4, 1) not null);
-        create index site_by_repeater on site (repeater_id, id)
+        create index site_by_repeater on site (repeater_id, id);
+        create index site_by_county on site (county_key, repeater_id)
         """,
     ),
   ]

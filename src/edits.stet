@@ -132,6 +132,7 @@ pub fn repeater_of(system: System) -> Repeater { system.repeater else fail Refus
 fn following(repeater: Repeater, details: SiteDetails) -> Site {
   Site {
     details,
+    county_key: linked.county_key(details.county),
     input_hz: repeater.input_hz(),
     offset_hz: repeater.offset_hz,
     tone_hz: repeater.tone_hz,

@@ -24,8 +24,18 @@ pub data SiteDetails is Json, Row {
   enabled: Bool = true,
 }
 
-// The last three fields are the site's copy of the shared settings.
-pub data Site is Row { details: SiteDetails, input_hz: Int, offset_hz: Offset, tone_hz: Tone }
+pub data Site is Row {
+  details: SiteDetails,
+  county_key: Text,  // what a search compares, from `county_key`
+
+  // The site's copy of the shared settings.
+  input_hz: Int,
+  offset_hz: Offset,
+  tone_hz: Tone,
+}
+
+// Two spellings of a county have one key if they differ only in case, or in spaces at either end.
+pub fn county_key(county: Str) -> Text { unicode.name_key(county) }
 
 // A system that doesn't exist has no repeater and no sites. The sites' keys are their ids.
 pub data System { repeater: Repeater? = none, sites: Map<Int, Site> = Map() }

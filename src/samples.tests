@@ -22,7 +22,13 @@ pub fn sample_system() -> System {
   var system = System { repeater: sample_repeater() }
   for (id, link_hz, enabled) in [(1, 420_100_000, true), (2, 420_200_000, false)] {
     details = sample_details(link_hz, enabled)
-    system.sites[id] = Site { details, input_hz: 146_340_000, offset_hz: -600_000, tone_hz: 100.0 }
+    system.sites[id] = Site {
+      details,
+      county_key: "king",
+      input_hz: 146_340_000,
+      offset_hz: -600_000,
+      tone_hz: 100.0,
+    }
   }
 
   system

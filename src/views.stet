@@ -1,5 +1,6 @@
 // A system as replies show it.
 
+import format { Flat }
 import json { Json }
 import server/row_ids { Id }
 import ./access { Repeaters, Sites }
@@ -7,7 +8,9 @@ import ./bands
 import ./linked { Repeater, Site, SiteDetails, System }
 import ./tones { Tone }
 
-pub data SystemView is Json {
+pub data SystemView is Json { repeater: Flat<RepeaterView>, sites: List<SiteView> }
+
+pub data RepeaterView is Json {
   id: Id<Repeaters>,
   name: Text,
   band: Text?,
@@ -15,7 +18,6 @@ pub data SystemView is Json {
   offset_hz: Int,
   input_hz: Int,
   tone_hz: Tone,
-  sites: List<SiteView>,
 }
 
 pub data SiteView is Json {
@@ -34,6 +36,13 @@ pub data SiteView is Json {
 pub fn of_system(id: Int, system: System) -> SystemView {
   repeater = system.repeater else panic("only a system that exists is shown")
   SystemView {
+    repeater: Flat(of_repeater(id, repeater)),
+    sites: system.sites.map((site_id, site) => of_site(site_id, site)),
+  }
+}
+
+pub fn of_repeater(id: Int, repeater: Repeater) -> RepeaterView {
+  RepeaterView {
     id: Id<Repeaters>(id),
     name: repeater.name,
     band: bands.band_of(repeater.output_hz)?.label,
@@ -41,7 +50,6 @@ pub fn of_system(id: Int, system: System) -> SystemView {
     offset_hz: repeater.offset_hz,
     input_hz: repeater.input_hz(),
     tone_hz: repeater.tone_hz,
-    sites: system.sites.map((site_id, site) => of_site(site_id, site)),
   }
 }
 
