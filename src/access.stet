@@ -7,6 +7,7 @@ import server/auth
 import server/http { SignedIn, Staff }
 import server/row_ids
 import server/tables
+import server/verbs
 
 // In order of rank, since the library knows a role by its number. Each may do all that the ones
 // before it may.
@@ -16,6 +17,11 @@ pub Role is Row
 
 // Anyone who has a token, whatever their role.
 pub type Member = SignedIn<Text>
+
+// A coordinator or a trustee.
+pub type Coordinator = verbs.HasRole<Text, coordinator_rank>
+const coordinator_rank = 1
+expect coordinator_rank == Int(Role.coordinator)
 
 // Trustees are the server's staff.
 pub type Trustee = Staff<Text>

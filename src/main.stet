@@ -10,6 +10,7 @@ import server/http
 import ./access { Role }
 import ./accounts
 import ./database
+import ./listing
 import ./search
 import ./sites
 import ./stored
@@ -23,6 +24,7 @@ fn add_routes(edit router: http.Router<Text>) {
   systems.add_routes(edit router)
   sites.add_routes(edit router)
   search.add_routes(edit router)
+  listing.add_routes(edit router)
   router.health("/healthz", () => true)
 }
 

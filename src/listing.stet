@@ -1,0 +1,74 @@
+// The coordinator's listing, which has a row for every site of every system.
+import csv
+import sql { Row }
+import server/db
+import server/http
+import server/sheets
+import server/verbs { Verbs }
+import ./access { Coordinator }
+import ./bands
+import ./linked { Site }
+
+pub fn add_routes(edit router: http.Router<Text>) {
+  router.read("GET /listing.csv", download_listing)
+}
+
+data Entry is Row { system_id: Int, system_name: Text, output_hz: Int, id: Int, site: Site }
+
+// Each column's heading, and what a spreadsheet has to be kept from doing to its cells.
+table Column | format: csv.ColumnFormat {
+  system_id  | :general
+  system     | :words
+  band       | :general
+  output_hz  | :general
+  offset_hz  | :general
+  input_hz   | :general
+  tone_hz    | :general
+  site_id    | :general
+  location   | :words
+  county     | :words
+  antenna    | :words
+  link_path  | :words
+  link_hz    | :general
+  enabled    | :general
+}
+
+fn Entry.cell(self, column: Column) -> Text {
+  match column {
+    :system_id => "{@system_id}"
+    :system => @system_name
+    :band => bands.band_of(@output_hz)?.label else ""
+    :output_hz => "{@output_hz}"
+    :offset_hz => "{@site.offset_hz}"
+    :input_hz => "{@site.input_hz}"
+    :tone_hz => "{@site.tone_hz}"
+    :site_id => "{@id}"
+    :location => @site.details.location
+    :county => @site.details.county
+    :antenna => @site.details.antenna
+    :link_path => @site.details.link_path
+    :link_hz => "{@site.details.link_hz}"
+    :enabled => if @site.details.enabled { "yes" } else { "no" }
+  }
+}
+
+// The rows come from one snapshot, so a system that's being changed is listed all old or all new.
+fn download_listing(coordinator: Coordinator) -> http.Response {
+  var sheet = csv.Writer.for_people(',', Column.all.map(column => column.format))
+  sheet.write_row(Column.all.map(column => copy column.name))
+  db.each_batch(
+    """
+      select site.*, repeater.id as system_id, repeater.name as system_name, repeater.output_hz
+      from {access.sites(coordinator.caller)}
+      join {access.repeaters(coordinator.caller)} on repeater.id = site.repeater_id
+      order by repeater.output_hz, repeater.id, site.id
+      """,
+    (batch: List<Entry>) => {
+      for entry in batch {
+        sheet.write_row(Column.all.map(column => entry.cell(column)))
+      }
+    },
+  )
+
+  sheets.download("listing.csv", sheet)
+}

@@ -1,0 +1,43 @@
+import keys
+import server/scenarios { Reply }
+import ./scenes { admin, enroll, site_json, system_json, test_keys, with_server }
+
+with scenarios
+with Keys, keys.KeyChecks = test_keys()
+
+const headings = "system_id|system|band|output_hz|offset_hz|input_hz|tone_hz|site_id|location|county|antenna|link_path|link_hz|enabled"
+
+fn rows_of(reply: Reply) -> List<Text> { csv.rows(reply.body, ',').map(row => row.join("|")) }
+
+test "the listing has every site, in order of output frequency" {
+  with_server(() => {
+    cora = enroll("cora", "coordinator")
+    expect rows_of(cora.get("/listing.csv")) == [headings]
+
+    _ = admin().post("/systems", system_json([site_json(7)], "UHF", 442_500_000, 5_000_000, "67"))
+    _ = admin().post("/systems", system_json([site_json(9), site_json(8, "Pierce", false)]))
+    listing = cora.get("/listing.csv")
+    expect listing.header("content-type") == "text/csv; charset=utf-8"
+    expect listing.header("content-disposition").contains("listing.csv")
+    expect rows_of(listing) == [
+      headings,
+      "2|W7ABC|2m|146940000|-600000|146340000|100.0|2|Bald Hill|King|Four dipoles|Yagi to the main site|9|yes",
+      "2|W7ABC|2m|146940000|-600000|146340000|100.0|3|Bald Hill|Pierce|Four dipoles|Yagi to the main site|8|no",
+      "1|UHF|70cm|442500000|5000000|447500000|67.0|1|Bald Hill|King|Four dipoles|Yagi to the main site|7|yes",
+    ]
+  })
+}
+
+test "a text stays in its cell, and can't run as a formula" {
+  with_server(() => {
+    _ = admin().post("/systems", system_json([site_json(1, "a,\"b\"\nc")], "=1+1"))
+    rows = csv.rows(admin().get("/listing.csv").body, ',')
+    expect rows.size == 2 and rows[1][1] == "'=1+1" and rows[1][9] == "a,\"b\"\nc"
+  })
+}
+
+test "a plain member can't download the listing" {
+  with_server(() => {
+    expect enroll("mel", "member").get("/listing.csv").status() == 403
+  })
+}
