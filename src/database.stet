@@ -1,6 +1,7 @@
 // The tables.
 import server/db
 import server/db_group
+import server/db_rules
 import server/idempotency_sql
 
 pub type Migrations {}
@@ -47,6 +48,29 @@ pub Migrations is db.Schema {
         create index site_by_repeater on site (repeater_id, id);
         create index site_by_county on site (county_key, repeater_id)
         """,
+    ),
+
+    // The server never breaks these. They're for someone who edits the tables by hand.
+    db.step(
+      "keep_links_apart",
+      "alter table site add constraint links_are_apart unique (repeater_id, link_hz)",
+    ),
+    db_rules.always(
+      "sites_follow_the_repeater",
+      "repeater",
+      """
+        not exists (
+          select 1 from site
+          where site.repeater_id = repeater.id
+            and (site.input_hz <> repeater.output_hz + repeater.offset_hz
+              or site.offset_hz <> repeater.offset_hz
+              or site.tone_hz <> repeater.tone_hz))
+        """,
+    ),
+    db_rules.always(
+      "has_an_enabled_site",
+      "repeater",
+      "exists (select 1 from site where site.repeater_id = repeater.id and site.enabled)",
     ),
   ]
 }
