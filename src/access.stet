@@ -75,4 +75,5 @@ pub Sites is row_ids.Table {
 }
 
 pub fn repeaters(_: Member) -> sql.Rows<Repeaters> { Repeaters.rows().read_only() }
+pub fn repeaters_for_trustee(_: Trustee) -> sql.Rows<Repeaters> { Repeaters.rows().read_only() }
 pub fn sites(_: Member) -> sql.Rows<Sites> { Sites.rows().read_only() }

@@ -4,6 +4,7 @@ import error
 import sql { Row }
 import server/db { Tx }
 import server/db_group
+import server/row
 import ./access { Member, Trustee }
 import ./edits { Refusal }
 import ./linked { Repeater, Site, System }
@@ -59,8 +60,18 @@ fn error_for(refusal: Refusal) -> error.Error {
   error.new(status, reason, code: "{refusal}")
 }
 
-// Reserves the id for a new system.
-pub fn next_id(edit tx: Tx) -> Int { db_group.next_id(edit tx, "repeater (id)") }
+// A quota, since the coordinator's listing is built in memory.
+const max_systems = 200
+
+// Reserves the id for a new system, if there's room for one.
+pub fn next_id(trustee: Trustee, edit tx: Tx) -> Int {
+  count = row.required(tx.one<Int>("select count(*) from {access.repeaters_for_trustee(trustee)}"))
+  if count >= max_systems {
+    fail error.conflict("the club may have at most {max_systems} systems", code: "too_many_systems")
+  }
+
+  db_group.next_id(edit tx, "repeater (id)")
+}
 
 data SiteRow is Row { id: Int, site: Site }
 
@@ -70,5 +81,5 @@ pub fn load(member: Member, edit tx: Tx, id: Int) -> System {
     else fail error_for(:no_such_system)
   rows =
     tx.all<SiteRow>("select * from {access.sites(member)} where repeater_id = {id} order by id")
-  System { repeater, sites: Map.of(rows, row => (row.id, copy row.site)) }
+  System { repeater, sites: Map.of(rows, found => (found.id, copy found.site)) }
 }

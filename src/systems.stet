@@ -25,7 +25,7 @@ pub fn add_routes(edit router: http.Router<Text>) {
 data NewSystem is Json { repeater: Flat<Repeater>, sites: List<SiteDetails> }
 
 fn add_system(trustee: Trustee, edit tx: Tx, new: NewSystem) -> Created<SystemView> {
-  id = stored.next_id(edit tx)
+  id = stored.next_id(trustee, edit tx)
   saved = stored.update(trustee, edit tx, id, system => {
     if system.repeater is not none { fail error.other("a new system's id was already in use") }
     system = edits.new_system(new.repeater.value, new.sites)

@@ -1,0 +1,117 @@
+#!/usr/bin/env python3
+"""Fills the built server to its quotas with the longest texts, and uses every route at that size."""
+import csv, io, json, os, subprocess, time, urllib.error, urllib.parse, urllib.request
+from concurrent.futures import ThreadPoolExecutor
+
+TOKEN = "a token that only this script uses"
+SYSTEMS, SITES = 200, 100
+LONGEST = "\N{SATELLITE ANTENNA}" * 100
+
+
+def call(method, path, body=None):
+    request = urllib.request.Request(
+        os.environ["URL"] + path,
+        method=method,
+        data=None if body is None else json.dumps(body).encode(),
+        headers={"authorization": f"Bearer {TOKEN}", "content-type": "application/json"},
+    )
+    try:
+        with urllib.request.urlopen(request, timeout=60) as reply:
+            return reply.status, reply.read()
+    except urllib.error.HTTPError as refusal:
+        return refusal.code, refusal.read()
+
+
+def expect(status, method, path, body=None):
+    got, reply = call(method, path, body)
+    assert got == status, (method, path, got, reply[:300])
+    return reply
+
+
+def site(link_hz):
+    texts = dict.fromkeys(["location", "county", "antenna", "link_path"], LONGEST)
+    return {**texts, "link_hz": link_hz}
+
+
+def system(site_count):
+    sites = [site(420_000_000 + 25_000 * n) for n in range(site_count)]
+    pair = {"output_hz": 146_940_000, "offset_hz": -600_000}
+    return {"name": LONGEST, **pair, "tone_hz": 100.0, "sites": sites}
+
+
+def wait_for_server():
+    for _ in range(600):
+        try:
+            return expect(200, "GET", "/healthz")
+        except OSError:
+            time.sleep(0.1)
+    raise SystemExit("the server didn't start")
+
+
+def fill():
+    assert b"too_many_sites" in expect(409, "POST", "/systems", system(SITES + 1))
+    for _ in range(SYSTEMS - 1):
+        added = json.loads(expect(201, "POST", "/systems", system(SITES)))
+
+    # Eight trustees race for the last place.
+    with ThreadPoolExecutor(8) as pool:
+        statuses = pool.map(lambda _: call("POST", "/systems", system(SITES))[0], range(8))
+    assert sorted(statuses) == [201] + [409] * 7
+    assert b"too_many_systems" in expect(409, "POST", "/systems", system(1))
+    return added
+
+
+def edit(full):
+    path = f"/systems/{full['id']}"
+    assert b"too_many_sites" in expect(409, "POST", f"{path}/sites", site(1))
+    expect(204, "DELETE", f"{path}/sites/{full['sites'][0]['id']}")
+    expect(201, "POST", f"{path}/sites", site(1))
+
+    # Every site is disabled at once, while the pair changes.
+    ids = [each["id"] for each in json.loads(expect(200, "GET", path))["sites"]]
+    with ThreadPoolExecutor(8) as pool:
+        results = [pool.submit(call, "PATCH", f"{path}/sites/{n}", {"enabled": False}) for n in ids]
+        expect(200, "PATCH", path, {"output_hz": 442_500_000, "offset_hz": 5_000_000})
+    statuses = sorted(result.result()[0] for result in results)
+    assert statuses == [200] * (SITES - 1) + [409], statuses
+
+    sites = json.loads(expect(200, "GET", path))["sites"]
+    assert [each["input_hz"] for each in sites] == [447_500_000] * SITES
+    assert sum(each["enabled"] for each in sites) == 1
+
+
+def search():
+    path = f"/systems?band=2m&county={urllib.parse.quote(LONGEST)}"
+    first = json.loads(expect(200, "GET", path))
+    second = json.loads(expect(200, "GET", f"{path}&after={first['next']}"))
+    assert len({each["id"] for each in first["items"] + second["items"]}) == SYSTEMS - 1
+
+
+def download():
+    text = expect(200, "GET", "/listing.csv").decode("utf-8-sig")
+    rows = list(csv.DictReader(io.StringIO(text)))
+    assert len({row["site_id"] for row in rows}) == len(rows) == SYSTEMS * SITES
+    for row in rows:
+        assert int(row["input_hz"]) == int(row["output_hz"]) + int(row["offset_hz"])
+        assert row["location"] == LONGEST
+
+
+def timed(step, *args):
+    began = time.monotonic()
+    result = step(*args)
+    print(f"{step.__name__}: {time.monotonic() - began:.1f} s", flush=True)
+    return result
+
+
+server = subprocess.Popen([os.environ["PROGRAM"]], env={**os.environ, "ADMIN_TOKEN": TOKEN})
+try:
+    wait_for_server()
+    full = timed(fill)
+    timed(edit, full)
+    timed(search)
+    timed(download)
+    expect(204, "DELETE", f"/systems/{full['id']}")
+    expect(201, "POST", "/systems", system(1))
+finally:
+    server.terminate()
+    server.wait()
