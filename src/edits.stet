@@ -22,6 +22,15 @@ pub type Refusal =
 
 // Makes a system with its first sites.
 pub fn new_system(repeater: Repeater, sites: [SiteDetails]) -> System {
+  claim succeeds
+    == (repeater.follows_the_band_plan()
+      and tones.standard.has(repeater.tone_hz)
+      and sites.size <= max_sites
+      and sites.any(details => details.enabled)
+      and every i in 0..sites.size {
+        every j in 0..i { sites[i].link_hz != sites[j].link_hz }
+      })
+
   claim if succeeds { result.is_valid() }
   claim if succeeds {
     result.repeater == repeater and result.sites.size == sites.size
@@ -35,7 +44,23 @@ pub fn new_system(repeater: Repeater, sites: [SiteDetails]) -> System {
 
   check_repeater(repeater)
   var system = System { repeater }
-  for details in sites { add_site(edit system, details) }
+  for at, details in sites {
+    invariant system.repeater == repeater and system.sites.size == at
+    invariant every _, site in system.sites {
+      any i in 0..at { sites[i] == site.details }
+    }
+
+    invariant every i in 0..at {
+      any _, site in system.sites { sites[i] == site.details }
+    }
+
+    invariant every i in 0..at {
+      every j in 0..i { sites[i].link_hz != sites[j].link_hz }
+    }
+
+    add_site(edit system, details)
+  }
+
   check_enabled(system)
   system
 }
