@@ -1,3 +1,83 @@
 # Linked Receiver System Editor
 
-An HTTP service on Postgres that keeps a club's wide-area repeaters and their voting receiver sites.
+An HTTP service on Postgres that keeps a club's wide-area repeaters. A repeater and its voting
+receiver sites are edited as one record, so every site stays on the same input frequency, offset and
+access tone. Members search the systems, and the coordinator downloads a listing.
+
+## Running it
+Build it with `stet build`, which writes tmp/main. It needs Postgres 14 or later, and makes its own
+tables. ADMIN_TOKEN, of at least 16 bytes, signs in as a trustee.
+
+    export ADMIN_TOKEN=$(openssl rand -hex 16)
+    DATABASE_URL=postgres://localhost/repeaters tmp/main &
+
+It listens on 127.0.0.1:8080, unless you set HOST or PORT. Set HOSTS to the names that it's called by.
+
+    api() { curl -s -H "Authorization: Bearer $ADMIN_TOKEN" "127.0.0.1:8080$@"; }
+
+    api /systems --json '{"name": "W7ABC", "output_hz": 146940000, "offset_hz": -600000,
+      "tone_hz": 100.0, "sites": [{"location": "Tiger Mountain", "county": "King",
+      "antenna": "Four dipoles", "link_path": "Yagi to the main site", "link_hz": 420100000}]}'
+    api /systems/1/sites --json '{"location": "Gold Mountain", "county": "Kitsap",
+      "antenna": "Collinear", "link_path": "Yagi across the sound", "link_hz": 420200000}'
+    api /systems/1 -X PATCH --json '{"output_hz": 147080000, "offset_hz": 600000, "tone_hz": 103.5}'
+    api '/systems?band=2m&county=kitsap'
+    api /listing.csv
+    api /accounts --json '{"name": "Ann", "role": "member"}'
+
+## Routes
+The roles are `member`, `coordinator` and `trustee`, and each may do all that those before it may.
+
+| Route | Role | What it does |
+|-|-|-|
+| `GET /systems?band=&county=` | member | Lists the systems, by name, that are on that band and have a site in that county. Both are optional |
+| `GET /systems/:id` | member | Shows a system and its sites |
+| `GET /listing.csv` | coordinator | Downloads every site and its frequencies, in order of output |
+| `POST /systems` | trustee | Adds a system with its first sites |
+| `PATCH /systems/:id` | trustee | Changes any of `name`, `output_hz`, `offset_hz` and `tone_hz`. Every site follows |
+| `DELETE /systems/:id` | trustee | Removes a system and its sites |
+| `POST /systems/:id/sites` | trustee | Adds a site, which copies the shared settings. It's enabled unless `enabled` is false |
+| `PATCH /systems/:id/sites/:site_id` | trustee | Changes any of `location`, `county`, `antenna`, `link_path`, `link_hz` and `enabled` |
+| `DELETE /systems/:id/sites/:site_id` | trustee | Removes a site |
+| `POST /accounts` | trustee | Adds an account, and shows its token this once |
+| `GET /accounts`, `DELETE /accounts/:id` | trustee | Lists the accounts, or removes one and ends its token |
+| `GET /healthz` | anyone | Says whether the server is ready |
+
+A list has up to 100 `items`, or `limit` of them. Pass its `next` as `after` to get more. A write
+that's sent again with the same `Idempotency-Key` header isn't done twice. A text has up to 100
+characters, a system up to 100 sites, and the club up to 200 systems.
+
+A malformed request gets 400. A pair or tone that isn't allowed gets 422, and a change that clashes
+with the other sites or a quota gets 409, each with an `error` and a `code`.
+
+| Band | MHz | Offsets |
+|-|-|-|
+| `10m` | 28 to 29.7 | -100 kHz |
+| `6m` | 50 to 54 | -500 kHz, -1 MHz, -1.7 MHz |
+| `2m` | 144 to 148 | ±600 kHz |
+| `1.25m` | 222 to 225 | -1.6 MHz |
+| `70cm` | 420 to 450 | ±5 MHz |
+| `33cm` | 902 to 928 | -12 MHz, -25 MHz |
+| `23cm` | 1240 to 1300 | -12 MHz, -20 MHz |
+
+## How sure it is
+**Proved.** If a system keeps these rules, it still does after any change that a route makes:
+- Every site has the repeater's offset, and an input of the output plus that offset.
+- Every site has the repeater's tone, which is in the tone table.
+- The offset is one that the band plan allows on the output's band, and the input is in that band.
+- No two links share a frequency.
+- At least one site is enabled, unless the whole system is removed.
+
+It's also proved that an edit to a system is refused only if it would break one of those, would pass
+100 sites, or names something that isn't there. Changing the repeater loses no site and none of a
+site's own details, and adding, changing or removing a site leaves the repeater and the other sites
+alone. The compiler checks that the program's only other writes are those that add and remove
+accounts.
+
+**Checked at run time.** Those five rules are tested again before each save. Postgres also refuses
+an edit by hand that puts a site out of step, shares a link frequency or leaves no site enabled. It
+doesn't know the band plan or the tone table.
+
+**Only tested.** The numbers in the band plan and the tone table, reading requests and merging a
+PATCH, replies, roles, searches, the listing and the limit of 200 systems. So are loading and
+saving, including changes that race, are repeated or are cut off by a crash.
