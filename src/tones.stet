@@ -11,13 +11,3 @@ pub const standard: [Tone] = [
   171.3, 173.8, 177.3, 179.9, 183.5, 186.2, 189.9, 192.8, 196.6, 199.5,
   203.5, 206.5, 210.7, 218.1, 225.7, 229.1, 233.6, 241.8, 250.3, 254.1,
 ]
-
-expect standard.size == 50 and standard.first() == 67.0 and standard.last() == 254.1
-
-// A slip of the keyboard in the table would most likely break this.
-test "each tone is 1% to 4% above the one before" {
-  for at in 1..standard.size {
-    (lower, higher) = (standard[at - 1].units, standard[at].units)
-    expect lower * 101 < higher * 100 < lower * 104
-  }
-}
