@@ -1,0 +1,34 @@
+// Tests of what the server refuses to start with.
+import keys { FakeKeys }
+import server/scenarios { run_command }
+import server/test_db
+import ./main
+import ./scenes { with_token }
+
+with scenarios
+with Keys, keys.KeyChecks = FakeKeys.with_keys([("DATABASE_URL", "".bytes)])
+
+fn has_tables() -> Bool {
+  not test_db.rows("select tablename from pg_tables where schemaname = current_schema()").is_empty()
+}
+
+test "the server doesn't start, or migrate, without an ADMIN_TOKEN of 16 bytes" {
+  token: Str? = each(none, "", "15 bytes, short")
+  if token is some(text) { Keys.put("ADMIN_TOKEN", text) }
+  test_db.run(main.main, [], autostart: false, () => {
+    ended = run_command("")
+    expect ended.exit_code == 2 and ended.stderr.contains("ADMIN_TOKEN")
+    expect not has_tables()
+  })
+}
+
+test "an ADMIN_TOKEN of 16 bytes signs in, and nothing close to it does" {
+  Keys.put("ADMIN_TOKEN", "sixteen_bytes_ok")
+  test_db.run(main.main, [], () => {
+    expect has_tables()
+    expect with_token("admin", "sixteen_bytes_ok").get("/accounts").status() == 200
+    for guess in ["", "sixteen_bytes_o", "sixteen_bytes_ok!", "SIXTEEN_BYTES_OK"] {
+      expect with_token("eve", guess).get("/systems").status() == 401
+    }
+  })
+}
