@@ -1,6 +1,7 @@
+import json
 import keys
 import server/scenarios { Reply }
-import ./scenes { admin, enroll, site_json, system_json, test_keys, with_server }
+import ./scenes { admin, enroll, set_up_system, site_json, system_json, test_keys, with_server }
 
 with scenarios
 with Keys, keys.KeyChecks = test_keys()
@@ -33,6 +34,26 @@ test "a text stays in its cell, and can't run as a formula" {
     _ = admin().post("/systems", system_json([site_json(1, "a,\"b\"\nc")], "=1+1"))
     rows = csv.rows(admin().get("/listing.csv").body, ',')
     expect rows.size == 2 and rows[1][1] == "'=1+1" and rows[1][9] == "a,\"b\"\nc"
+  })
+}
+
+// The sheet marks such a cell with a ', which makes a spreadsheet show it as it was typed.
+test "no text column lets a spreadsheet run a cell, or turn it into a number or a date" {
+  with_server(() => {
+    path = set_up_system([1])
+    for text in ["007", "3-4", "1E5", "true", "=1+1", "@SUM(A1)"] {
+      quoted = json.quote(text)
+      _ = admin().patch(path, "\{\"name\":{quoted}\}")
+      for field in ["location", "county", "antenna", "link_path"] {
+        _ = admin().patch("{path}/sites/1", "\{\"{field}\":{quoted}\}")
+      }
+
+      cell = "'{text}"
+      expect rows_of(admin().get("/listing.csv")) == [
+        headings,
+        "1|{cell}|2m|146940000|-600000|146340000|100.0|1|{cell}|{cell}|{cell}|{cell}|1|yes",
+      ]
+    }
   })
 }
 
