@@ -22,6 +22,7 @@ SPEC.md is silent on these. Each says what the program does until the owner deci
 6. A change is saved for the whole system or not at all, and alters nothing that it didn't name,
    apart from the settings that the sites copy.
 7. Only a trustee changes anything, and nobody outside the club sees anything.
+8. The key by which a search finds a site is made from the county that the site has now.
 
 ## Other rules
 - A disabled site still follows the shared settings, keeps its link frequency from other sites, and

@@ -88,3 +88,9 @@ pub fn System.links_are_apart(self) -> Bool {
 pub fn System.has_an_enabled_site(self) -> Bool {
   @repeater is none or any _, site in @sites { site.details.enabled }
 }
+
+// Searches rest on this. It isn't part of `is_valid`, since a key that an edit by hand has left
+// stale shouldn't stop a trustee from changing the other sites.
+pub spec fn Site.has_its_county_key(self) -> Bool {
+  @county_key == unicode.name_key(@details.county)
+}

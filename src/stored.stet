@@ -32,14 +32,21 @@ fn tables_of(edit system: System, edit tables: db_group.Tables) {
   tables.rows("site (repeater_id, id)", edit system.sites)
 }
 
-// These are rules 1 to 5 of NOTES.md. They're proved for each change that the program passes, so a
-// new route that could break one doesn't get past the prover.
+// These claims are proved for each change that the program passes, so a new route that could break
+// one doesn't get past the prover. The first five are rules 1 to 5 of NOTES.md.
 fn keep_rules(edit system: System, change: pure fn(edit System) fails Refusal | error.Error) {
   claim if succeeds and (old system).is_valid() { system.sites_share_the_input() }
   claim if succeeds and (old system).is_valid() { system.sites_share_a_standard_tone() }
   claim if succeeds and (old system).is_valid() { system.follows_the_band_plan() }
   claim if succeeds and (old system).is_valid() { system.links_are_apart() }
   claim if succeeds and (old system).is_valid() { system.has_an_enabled_site() }
+
+  // Rule 8: a site that's added or changed has its county's key, whatever was stored before.
+  claim if succeeds {
+    every id, site in system.sites {
+      site.has_its_county_key() or (old system).sites.get(id) == site
+    }
+  }
 
   change(edit system)
 }
