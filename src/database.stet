@@ -72,5 +72,22 @@ pub Migrations is db.Schema {
       "repeater",
       "exists (select 1 from site where site.repeater_id = repeater.id and site.enabled)",
     ),
+
+    // Postgres can work out `linked.county_key` only for a county in printable ASCII. A key that
+    // was left stale by hand is mended first, so that it can't stop the server from starting.
+    db.step(
+      "mend_county_keys",
+      """
+        update site set county_key = lower(btrim(county) collate "C")
+        where county collate "C" ~ '^[ -~]*$' and county_key <> lower(btrim(county) collate "C")
+        """,
+    ),
+    db.step(
+      "keep_county_keys",
+      """
+        alter table site add constraint has_its_county_key check (
+          county collate "C" !~ '^[ -~]*$' or county_key = lower(btrim(county) collate "C"))
+        """,
+    ),
   ]
 }

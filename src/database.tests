@@ -1,7 +1,9 @@
+import json
 import keys
 import sql
 import server/scenarios
 import server/test_db
+import ./main
 import ./scenes { admin, set_up_system, test_keys, with_server }
 
 with scenarios
@@ -30,5 +32,63 @@ test "the database refuses an edit by hand that would put the sites out of step"
     expect admin().get(path).body == before
 
     expect saves_by_hand("update site set enabled = false where id = 2")
+  })
+}
+
+fn count_in(county: Str) -> Int {
+  admin().get("/systems?county={county.percent_encode()}").int_at("items.size")
+}
+
+test "the database refuses an edit by hand that would part a county from its key" {
+  with_server(() => {
+    _ = set_up_system([1])
+    expect not saves_by_hand("update site set county = 'Pierce'")
+    expect not saves_by_hand("update site set county_key = 'pierce'")
+    expect not saves_by_hand("update site set county_key = 'King'")
+
+    expect saves_by_hand("update site set county = ' Grays Harbor', county_key = 'grays harbor'")
+    expect (count_in("GRAYS HARBOR"), count_in("King")) == (1, 0)
+  })
+}
+
+test "the database accepts the server's key for any county, and a search finds it" {
+  with_server(() => {
+    path = set_up_system([1])
+    var printable_ascii = ""
+    for byte in ' '..='~' { printable_ascii.push_char(Char(byte)) }
+    for (county, searched) in [
+      (printable_ascii[..], printable_ascii[..]),
+      ("  St.  Mary's ", "ST.  MARY'S"),
+      ("\tKing\n", "king"),
+      ("\u{a0}King", "king"),           // a space that doesn't break
+      ("\u{212a}ing", "king"),          // the Kelvin sign
+      ("Don\u{303}a Ana", "DOÑA ANA"),  // an accent that's typed apart from its letter
+    ] {
+      changed = admin().patch("{path}/sites/1", json.object().put("county", county).finish())
+      expect changed.text_at("county") == county and count_in(searched) == 1
+    }
+  })
+}
+
+test "a stale key that the database can't see blocks no edit, and is mended with its site" {
+  with_server(() => {
+    path = set_up_system([1, 2])
+    expect saves_by_hand("update site set county = 'Doña Ana' where id = 2")
+    expect admin().patch("{path}/sites/1", `{"antenna":"Whip"}`).status() == 200
+    expect admin().patch("{path}/sites/2", `{}`).status() == 200
+    expect count_in("doña ana") == 1
+  })
+}
+
+const system_with_a_stale_key: Sql = """
+  with added as (insert into repeater values (1, 'W7ABC', 146940000, -600000, 100.0))
+  insert into site values
+    (1, 1, 'Bald Hill', 'Pierce', 'king', 'Whip', 'Yagi', 1, true, 146340000, -600000, 100.0)
+  """
+
+test "an upgrade mends a key that was already stale" {
+  first_release = Migrations.steps[..8]
+  test_db.run(main.main, first_release, inserts: [system_with_a_stale_key], () => {
+    expect (count_in("Pierce"), count_in("King")) == (1, 0)
   })
 }
