@@ -19,6 +19,13 @@ import ./systems
 // Every write to a system goes through the one function that's proved to keep its rules.
 claim never uses Db.write except [stored.update, accounts.add_account, accounts.remove_account]
 
+// Rule 7: a route that saves is for trustees, and only the health check is open to a stranger.
+claim before http.Router.adds(_, route, _) { route.entry is :staff or not route.writes }
+
+claim before http.Router.adds(_, route, _) {
+  route.entry is :credential | :staff or route.text == "GET /healthz"
+}
+
 fn add_routes(edit router: http.Router<Text>) {
   accounts.add_routes(edit router)
   systems.add_routes(edit router)
