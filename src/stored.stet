@@ -41,6 +41,18 @@ fn keep_rules(edit system: System, change: pure fn(edit System) fails Refusal | 
   claim if succeeds and (old system).is_valid() { system.links_are_apart() }
   claim if succeeds and (old system).is_valid() { system.has_an_enabled_site() }
 
+  // Rule 6: a change is to the repeater or to one site, unless it adds or removes the whole system.
+  claim if succeeds and (old system).repeater is not none and system.repeater is not none {
+    if system.repeater == (old system).repeater {
+      differ_in_one_site_at_most(old system, system)
+    } else {
+      every id: Int { has_the_same_details(old system, system, id) }
+    }
+  }
+
+  // The quota, by README.md's number.
+  claim if succeeds and (old system).sites.size <= 100 { system.sites.size <= 100 }
+
   // Rule 8: a site that's added or changed has its county's key, whatever was stored before.
   claim if succeeds {
     every id, site in system.sites {
@@ -49,6 +61,21 @@ fn keep_rules(edit system: System, change: pure fn(edit System) fails Refusal | 
   }
 
   change(edit system)
+}
+
+// This is false of a site that only one of the two has.
+spec fn has_the_same_details(before: System, after: System, id: Int) -> Bool {
+  before.sites.get(id)?.details == after.sites.get(id)?.details
+}
+
+spec fn differ_in_one_site_at_most(before: System, after: System) -> Bool {
+  every id: Int {
+    every other: Int {
+      id == other
+        or has_the_same_details(before, after, id)
+        or has_the_same_details(before, after, other)
+    }
+  }
 }
 
 fn error_for(refusal: Refusal) -> error.Error {
