@@ -3,7 +3,8 @@
 ## Open questions
 SPEC.md is silent on these. Each says what the program does until the owner decides.
 - **Which offsets are allowed on each band?** The usual ones in the United States, from 10 m to
-  23 cm. A coordinating body that assigns odd splits needs them added to src/bands.stet.
+  23 cm. A coordinating body that assigns odd splits needs them added to src/bands.stet, and to the
+  copies that check it in src/linked.stet and src/bands.tests.
 - **May the input fall outside the band?** No. 147.900 MHz with +600 kHz is refused, though +600 kHz
   is an offset of 2 m.
 - **Which tone table is the standard one?** The 50 CTCSS tones from 67.0 to 254.1 Hz. Every system

@@ -94,3 +94,42 @@ pub fn System.has_an_enabled_site(self) -> Bool {
 pub spec fn Site.has_its_county_key(self) -> Bool {
   @county_key == unicode.name_key(@details.county)
 }
+
+// ## What the rules come to
+
+// The rules read the band plan from src/bands.stet, as the edits do. This repeats README.md's
+// table, in kHz, so that a slip in that file is noticed.
+pub proof fn the_band_plan_is_as_published(repeater: Repeater) {
+  claim repeater.follows_the_band_plan()
+    == (repeater.has_a_pair_of(28_000, 29_700, [-100])
+      or repeater.has_a_pair_of(50_000, 54_000, [-500, -1_000, -1_700])
+      or repeater.has_a_pair_of(144_000, 148_000, [-600, 600])
+      or repeater.has_a_pair_of(222_000, 225_000, [-1_600])
+      or repeater.has_a_pair_of(420_000, 450_000, [-5_000, 5_000])
+      or repeater.has_a_pair_of(902_000, 928_000, [-12_000, -25_000])
+      or repeater.has_a_pair_of(1_240_000, 1_300_000, [-12_000, -20_000]))
+}
+
+spec fn Repeater.has_a_pair_of(self, low_khz: Int, high_khz: Int, offsets_khz: [Int]) -> Bool {
+  low_khz * 1_000 <= @output_hz <= high_khz * 1_000
+    and low_khz * 1_000 <= @output_hz + @offset_hz <= high_khz * 1_000
+    and any offset_khz in offsets_khz { @offset_hz == offset_khz * 1_000 }
+}
+
+// A radio that's set as the repeater says is heard by some site, and no site listens to the
+// transmitter itself, which would hold the repeater on the air for good.
+pub proof fn a_valid_system_works_on_the_air(system: System) {
+  require system.is_valid()
+
+  claim if system.repeater is some(repeater) {
+    any _, site in system.sites {
+      site.details.enabled
+        and site.input_hz == repeater.input_hz()
+        and site.tone_hz == repeater.tone_hz
+    }
+  }
+
+  claim if system.repeater is some(repeater) {
+    every _, site in system.sites { site.input_hz != repeater.output_hz }
+  }
+}
