@@ -1,7 +1,9 @@
 // Tests of the whole server: who may call it, and what happens when calls race, repeat or crash.
+import sql
 import tasks
 import server/access_test { Customer }
 import server/scenarios { anonymous }
+import server/test_db
 import ./scenes { admin, enroll, set_up_system, site_json, system_json, test_keys, with_server }
 
 with scenarios
@@ -59,10 +61,20 @@ test "each route asks for its role" {
   access_test.run(with_server, set_up_people, [:shared("/*")])
 }
 
+// Returns how many repeaters and how many sites are stored.
+fn row_counts() -> (Int, Int) {
+  (test_db.rows("select id from repeater").size, test_db.rows("select id from site").size)
+}
+
+// Makes the calls together, and has the test run again with them in other orders.
+fn at_once<T: Owned>(count: Size, call: concurrent fn(Int) -> T) -> List<T> {
+  simulate(only: [], () => tasks.map_index(count, call))
+}
+
 test "when the last two enabled sites are taken away at once, one stays" {
   with_server(() => {
     path = set_up_system([1, 2])
-    statuses = tasks.map_index(2, at => match at {
+    statuses = at_once(2, at => match at {
       0 => admin().patch("{path}/sites/1", `{"enabled":false}`).status()
       else => admin().delete("{path}/sites/2").status()
     })
@@ -75,7 +87,7 @@ test "when the last two enabled sites are taken away at once, one stays" {
 test "when several sites ask for one link frequency at once, one gets it" {
   with_server(() => {
     path = set_up_system([1])
-    statuses = tasks.map_index(4, _ => admin().post("{path}/sites", site_json(2)).status())
+    statuses = at_once(4, _ => admin().post("{path}/sites", site_json(2)).status())
     expect statuses.sorted() == [201, 409, 409, 409]
   })
 }
@@ -83,7 +95,7 @@ test "when several sites ask for one link frequency at once, one gets it" {
 test "a new pair, a new tone and a new site that come at once are all kept, and agree" {
   with_server(() => {
     path = set_up_system([1])
-    statuses = tasks.map_index(3, at => match at {
+    statuses = at_once(3, at => match at {
       0 => admin().patch(path, `{"output_hz":146820000}`).status()
       1 => admin().post("{path}/sites", site_json(2)).status()
       else => admin().patch(path, `{"tone_hz":67.0}`).status()
@@ -92,6 +104,53 @@ test "a new pair, a new tone and a new site that come at once are all kept, and 
     expect statuses == [200, 201, 200]
     shared = `"input_hz":146220000,"offset_hz":-600000,"tone_hz":67.0}`
     expect admin().get(path).body.count(shared) == 2
+  })
+}
+
+test "a system that's read while it changes is all old or all new" {
+  with_server(() => {
+    path = set_up_system([1, 2])
+    targets: List<Text> = [path, "/listing.csv"]
+    before = targets.map(target => admin().get(target).body)
+    seen = at_once(3, at => match at {
+      0 => admin().patch(path, `{"output_hz":146820000}`).body
+      else => admin().get(targets[at - 1]).body
+    })
+
+    for at, target in targets {
+      after = admin().get(target).body
+      expect after != before[at] and (seen[at + 1] == before[at] or seen[at + 1] == after)
+    }
+  })
+}
+
+test "a site that's added as its system is removed isn't left behind" {
+  with_server(() => {
+    path = set_up_system([1])
+    statuses = at_once(2, at => match at {
+      0 => admin().delete(path).status()
+      else => admin().post("{path}/sites", site_json(2)).status()
+    })
+
+    expect statuses == [204, 201] or statuses == [204, 404]
+    expect row_counts() == (0, 0)
+  })
+}
+
+const all_but_one_system: Sql = """
+  with added as (
+    insert into repeater (name, output_hz, offset_hz, tone_hz)
+    select 'W7ABC', 146940000, -600000, 100.0 from generate_series(1, 199) returning id)
+  insert into site (
+    repeater_id, location, county, county_key, antenna, link_path, link_hz, enabled, input_hz,
+    offset_hz, tone_hz)
+  select id, 'Hill', 'King', 'king', 'Whip', 'Yagi', 1, true, 146340000, -600000, 100.0 from added
+  """
+
+test "when several systems ask for the last of the 200 places at once, one gets it" {
+  test_db.run(main, database.Migrations.steps, inserts: [all_but_one_system], () => {
+    statuses = at_once(3, _ => admin().post("/systems", system_json([site_json(1)])).status())
+    expect statuses.sorted() == [201, 409, 409] and row_counts() == (200, 200)
   })
 }
 
@@ -113,5 +172,24 @@ test "whatever fails during a change of pair, the system is all old or all new" 
     reply = simulate(() => admin().patch(path, `{"output_hz":146820000}`))
     now = admin().get(path).body
     expect now == after or (now == before and reply.end is not :status(200))
+  })
+}
+
+test "whatever fails as a system is added, it's saved whole or not at all" {
+  set_time_limit(5m)
+  with_server(() => {
+    reply = simulate(() => admin().post("/systems", system_json([site_json(1), site_json(2)])))
+    counts = row_counts()
+    expect counts == (1, 2) or (counts == (0, 0) and reply.end is not :status(201))
+  })
+}
+
+test "whatever fails as a system is removed, it goes whole or not at all" {
+  set_time_limit(5m)
+  with_server(() => {
+    path = set_up_system([1, 2])
+    reply = simulate(() => admin().delete(path))
+    counts = row_counts()
+    expect counts == (0, 0) or (counts == (1, 2) and reply.end is not :status(204))
   })
 }
