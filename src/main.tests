@@ -51,6 +51,8 @@ fn set_up_people(name: Str) -> Customer {
       (member, "POST PUT PATCH DELETE /*"),
       (coordinator, "POST PUT PATCH DELETE /*"),
       (member, "GET /listing.csv"),
+      (member, "GET /accounts/*"),
+      (coordinator, "GET /accounts/*"),
     ],
   }
 }
