@@ -35,6 +35,24 @@ test "the database refuses an edit by hand that would put the sites out of step"
   })
 }
 
+// The proofs say nothing of a system that's already invalid, so this rests on the check at each
+// save.
+test "a system that was given an unlisted tone by hand accepts only a change that mends it" {
+  with_server(() => {
+    path = set_up_system([1])
+    expect saves_by_hand("""
+      with changed as (update repeater set tone_hz = 100.1) update site set tone_hz = 100.1
+      """)
+
+    before = admin().get(path).body
+    expect admin().patch("{path}/sites/1", `{"antenna":"Whip"}`).status() == 500
+    expect admin().get(path).body == before
+
+    expect admin().patch(path, `{"tone_hz":103.5}`).status() == 200
+    expect admin().patch("{path}/sites/1", `{"antenna":"Whip"}`).status() == 200
+  })
+}
+
 fn count_in(county: Str) -> Int {
   admin().get("/systems?county={county.percent_encode()}").int_at("items.size")
 }

@@ -2,6 +2,7 @@
 import sql
 import tasks
 import server/access_test { Customer }
+import server/request_search
 import server/scenarios { anonymous }
 import server/test_db
 import ./scenes { admin, enroll, set_up_system, site_json, system_json, test_keys, with_server }
@@ -61,6 +62,14 @@ fn set_up_people(name: Str) -> Customer {
 test "each route asks for its role" {
   set_time_limit(5m)
   access_test.run(with_server, set_up_people, [:shared("/*")])
+}
+
+// Each seed takes about 6 s, so a thorough run has 16 of the 128.
+type Seed = request_search.Seed where it < 16
+
+test "no request panics, gets a 500 or breaks a rule" (seed: Seed) {
+  set_time_limit(10m)
+  request_search.run(with_server, seed, set_up_people)
 }
 
 // Returns how many repeaters and how many sites are stored.

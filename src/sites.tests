@@ -1,3 +1,4 @@
+import json
 import keys
 import server/scenarios
 import ./scenes { admin, refusal, set_up_system, site_json, test_keys, with_server }
@@ -71,5 +72,21 @@ test "a site is only reached through its own system" {
     expect refusal(admin().delete("{path}/sites/3")) == "404 no_such_site"
     expect refusal(admin().delete("/systems/9/sites/3")) == "404 no_such_system"
     expect refusal(admin().post("/systems/9/sites", site_json(5))) == "404 no_such_system"
+  })
+}
+
+test "each text has 1 to 100 characters, and isn't blank" {
+  with_server(() => {
+    path = set_up_system([1])
+    for field in ["name", "location", "county", "antenna", "link_path"] {
+      target = if field == "name" { copy path } else { "{path}/sites/1" }
+      for text in ["x", "é".repeat(100)] {
+        expect admin().patch(target, json.object().put(field, text).finish()).text_at(field) == text
+      }
+
+      for text in ["", " \t\n", "\u{a0}", "a\u{0}b", "x".repeat(101)] {
+        expect admin().patch(target, json.object().put(field, text).finish()).status() == 400
+      }
+    }
   })
 }
