@@ -24,10 +24,17 @@ SPEC.md is silent on these. Each says what the program does until the owner deci
    apart from the settings that the sites copy.
 7. Only a trustee changes anything, and nobody outside the club sees anything.
 8. The key by which a search finds a site is made from the county that the site has now.
+9. A token is never stored or logged, and only a trustee sees the accounts.
 
 ## Other rules
 - A disabled site still follows the shared settings, keeps its link frequency from other sites, and
   counts in a search by county.
 - Links in different systems may share a frequency, and so may two systems' pairs and names.
 - Two sites trade link frequencies by way of a spare one, since each request changes one site.
-- A county matches by its whole name, ignoring case and spaces at either end.
+- A county matches by its whole name, ignoring case, spaces at either end, and whether an accent
+  was typed apart from its letter.
+- In the listing, a text that a spreadsheet would run or convert, such as =1+1 or 007, begins with '.
+- Whoever edits a county by hand has to set its `county_key` too. If Postgres lets a stale key
+  through, searches go by the old county until that site or its repeater is next changed.
+- A system that was given an unlisted tone or pair by hand refuses every change that doesn't mend or
+  remove it, with 500 if the change is to a site.

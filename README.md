@@ -61,23 +61,44 @@ with the other sites or a quota gets 409, each with an `error` and a `code`.
 | `23cm` | 1240 to 1300 | -12 MHz, -20 MHz |
 
 ## How sure it is
-**Proved.** If a system keeps these rules, it still does after any change that a route makes:
+**Proved.** If a system keeps these five rules, it still does after any change that a route makes:
 - Every site has the repeater's offset, and an input of the output plus that offset.
 - Every site has the repeater's tone, which is in the tone table.
-- The offset is one that the band plan allows on the output's band, and the input is in that band.
+- The offset is one that the table above allows on the output's band, and the input is in that band.
 - No two links share a frequency.
 - At least one site is enabled, unless the whole system is removed.
 
-It's also proved that an edit to a system is refused only if it would break one of those, would pass
-100 sites, or names something that isn't there. Changing the repeater loses no site and none of a
-site's own details, and adding, changing or removing a site leaves the repeater and the other sites
-alone. The compiler checks that the program's only other writes are those that add and remove
-accounts.
+So some enabled site always listens on the repeater's input with its tone, and no site's input is
+the repeater's output. These are proved too:
+- Apart from adding or removing a whole system, a route changes either the repeater or one site's
+  own details, and never both. No route takes a system past 100 sites.
+- A site that a route adds or changes is saved with the search key of the county that it now has.
+- Each edit in src/edits.stet does what it's asked, and is refused only if it would break one of the
+  five rules, would pass 100 sites, or names something that isn't there.
+- Every route that saves is declared as a trustee's, and every route but `GET /healthz` as needing a
+  token.
 
-**Checked at run time.** Those five rules are tested again before each save. Postgres also refuses
-an edit by hand that puts a site out of step, shares a link frequency or leaves no site enabled. It
-doesn't know the band plan or the tone table.
+The compiler checks that the program's only other writes are those that add and remove accounts,
+apart from its migrations and the server library's own records, such as idempotency keys.
 
-**Only tested.** The numbers in the band plan and the tone table, reading requests and merging a
-PATCH, replies, roles, searches, the listing and the limit of 200 systems. So are loading and
-saving, including changes that race, are repeated or are cut off by a crash.
+**Where the proofs stop.** They're about one system in memory, between loading and saving it. They
+don't say that a route picks the edit, the system or the site that its request names, or that a
+token has the right role. The proofs of the five rules say nothing of a system that was already
+broken by hand.
+
+**Checked at run time.** The five rules are tested again before each save. Postgres also refuses an
+edit by hand that puts a site out of step, shares a link frequency, leaves no site enabled, or parts
+a county in printable ASCII from its search key. It doesn't know the band plan, the tone table or
+the key of any other county, such as Doña Ana.
+
+**Only tested.**
+- The 50 tones, against a second listing. Nobody has checked them or the band plan against the
+  coordinating body's own.
+- Reading requests, merging a PATCH, replies, searches and the listing, which are compared with a
+  plain list of systems on generated requests.
+- That a spreadsheet won't run the listing's texts, or take them for numbers or dates.
+- Signing in, roles, and refusing to start without an ADMIN_TOKEN of 16 bytes.
+- That no token is stored or logged, that a stranger can't tell when a system is added, and that
+  only a trustee can tell when an account is.
+- Loading and saving, including changes that race, are repeated or are cut off by a crash, and the
+  limit of 200 systems.
