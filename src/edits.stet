@@ -6,7 +6,7 @@ import ./bands
 import ./linked { Repeater, Site, SiteDetails, System }
 import ./tones
 
-// A quota, since each change loads the whole system.
+// A quota, since each change loads the whole system. The claims give README.md's number instead.
 pub const max_sites = 100
 
 pub type Refusal =
@@ -25,7 +25,7 @@ pub fn new_system(repeater: Repeater, sites: [SiteDetails]) -> System {
   claim succeeds
     == (repeater.follows_the_band_plan()
       and tones.standard.has(repeater.tone_hz)
-      and sites.size <= max_sites
+      and sites.size <= 100
       and sites.any(details => details.enabled)
       and every i in 0..sites.size {
         every j in 0..i { sites[i].link_hz != sites[j].link_hz }
@@ -89,7 +89,7 @@ pub fn set_repeater(edit system: System, repeater: Repeater) {
 pub fn add_site(edit system: System, details: SiteDetails) {
   claim succeeds
     == ((old system).repeater is not none
-      and (old system).sites.size < max_sites
+      and (old system).sites.size < 100
       and every _, site in (old system).sites { site.details.link_hz != details.link_hz })
   claim if succeeds {
     system.sites.size == (old system).sites.size + 1
