@@ -72,7 +72,7 @@ So some enabled site always listens on the repeater's input with its tone, and n
 the repeater's output. These are proved too:
 - Apart from adding or removing a whole system, a route changes either the repeater or one site's
   own details, and never both. No route takes a system past 100 sites.
-- A site that a route adds or changes is saved with the search key of the county that it now has.
+- A site that a route adds or changes gets the search key of the county that it now has.
 - Each edit in src/edits.stet does what it's asked, and is refused only if it would break one of the
   five rules, would pass 100 sites, or names something that isn't there.
 - Every route that saves is declared as a trustee's, and every route but `GET /healthz` as needing a
@@ -92,8 +92,8 @@ a county in printable ASCII from its search key. It doesn't know the band plan, 
 the key of any other county, such as Doña Ana.
 
 **Only tested.**
-- The 50 tones, against a second listing. Nobody has checked them or the band plan against the
-  coordinating body's own.
+- The 50 tones, against a second listing. Neither they nor the band plan came from the coordinating
+  body, so compare them with its own.
 - Reading requests, merging a PATCH, replies, searches and the listing, which are compared with a
   plain list of systems on generated requests.
 - That a spreadsheet won't run the listing's texts, or take them for numbers or dates.
