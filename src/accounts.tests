@@ -1,5 +1,6 @@
 import keys
-import server/scenarios { anonymous }
+import tasks
+import server/scenarios { anonymous, wait }
 import ./scenes { admin, enroll, test_keys, with_server, with_token }
 
 with scenarios
@@ -28,5 +29,21 @@ test "a removed account's token stops working" {
     expect tru.get("/accounts").status() == 401
     expect admin().delete("/accounts/1").status() == 404
     expect admin().get("/accounts").int_at("items.size") == 1
+  })
+}
+
+test "a trustee who is removed can't get back in by finishing a request that had begun" {
+  with_server(() => {
+    leaver = enroll("leaver", "trustee").with_slow_body(1s)
+    statuses = tasks.map_index(2, at => match at {
+      0 => leaver.post("/accounts", `{"name":"back again","role":"trustee"}`).status()
+      else => {
+        wait(500ms)
+        admin().delete("/accounts/1").status()
+      }
+    })
+
+    expect statuses == [401, 204]
+    expect admin().get("/accounts").json_at("items") == "[]"
   })
 }
