@@ -25,6 +25,7 @@ SPEC.md is silent on these. Each says what the program does until the owner deci
 7. Only a trustee changes anything, and nobody outside the club sees anything.
 8. The key by which a search finds a site is made from the county that the site has now.
 9. A token is never stored or logged, and only a trustee sees the accounts.
+10. Once a trustee's removal has been answered, nothing that they sent is saved.
 
 ## Other rules
 - A disabled site still follows the shared settings, keeps its link frequency from other sites, and

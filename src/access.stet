@@ -1,9 +1,11 @@
 // Who is calling, and which rows they may reach.
 
+import error
 import json { Json }
 import keys
 import sql { Row }
 import server/auth
+import server/db { Tx }
 import server/http { SignedIn, Staff }
 import server/row_ids
 import server/tables
@@ -27,6 +29,7 @@ expect coordinator_rank == Int(Role.coordinator)
 pub type Trustee = Staff<Text>
 
 data TokenOwner is Row { id: Int, role: Role }
+const admin_id: Str = "admin"
 
 // The token in ADMIN_TOKEN signs in as a trustee who has no account, so that a club can't lock
 // itself out. Every other token is stored, as its hash.
@@ -36,13 +39,24 @@ pub fn sign_in(request: http.SignInRequest, admin_token: keys.Key) -> auth.SignI
   }
 
   if proof is not none {
-    return auth.by_proof_lookup(proof, _ => :found("admin", Int(Role.trustee)))
+    return auth.by_proof_lookup(proof, _ => :found(copy admin_id, Int(Role.trustee)))
   }
 
   auth.by_hash(request.bearer(), hash => {
     owner = Accounts.whole().find_by_token<TokenOwner>("token_hash", hash) else return :unknown
     :found("{owner.id}", Int(owner.role))
   })
+}
+
+// A trustee may have been removed since their request signed in. This fails if so, and otherwise
+// locks their account, so that a removal isn't answered until their change has been saved.
+pub fn hold_account(trustee: Trustee, edit tx: Tx) {
+  if trustee.id == admin_id { return }
+
+  id = trustee.id.to_int() else panic("every other caller signs in by their account's id")
+  if tx.find_for_update<TokenOwner>(accounts(trustee), id) is none {
+    fail error.new(401, "this account has been removed")
+  }
 }
 
 pub type Accounts {}

@@ -26,6 +26,9 @@ claim before http.Router.adds(_, route, _) {
   route.entry is :credential | :staff or route.text == "GET /healthz"
 }
 
+// Rule 10: whoever writes still has their account, and keeps it until the write is saved.
+claim before Db.write inside db.change { access.hold_account returned _ }
+
 fn add_routes(edit router: http.Router<Text>) {
   accounts.add_routes(edit router)
   systems.add_routes(edit router)

@@ -3,7 +3,7 @@ import sql
 import tasks
 import server/access_test { Customer }
 import server/request_search
-import server/scenarios { anonymous }
+import server/scenarios { anonymous, wait }
 import server/test_db
 import ./scenes { admin, enroll, set_up_system, site_json, system_json, test_keys, with_server }
 
@@ -145,6 +145,49 @@ test "a site that's added as its system is removed isn't left behind" {
 
     expect statuses == [204, 201] or statuses == [204, 404]
     expect row_counts() == (0, 0)
+  })
+}
+
+fn accounts_and_tones() -> List<List<Text?>> {
+  test_db.rows("select name from account union all select tone_hz::text from repeater order by 1")
+}
+
+// The simulation holds up one statement or another, so the removal comes partway through the write.
+test "once a trustee's removal is answered, nothing that they sent is saved" {
+  set_time_limit(5m)
+  (method, target, body): (Text, Text, Text) = each(
+    ("POST", "/accounts", `{"name":"back again","role":"trustee"}`),
+    ("PATCH", "/systems/1", `{"tone_hz":67.0}`),
+  )
+
+  with_server(() => {
+    _ = set_up_system([1])
+    leaver = enroll("leaver", "trustee")
+    (at_removal, _) = simulate(
+      only: [:slow],
+      () => tasks.all(
+        () => {
+          wait(100ms)
+          if admin().delete("/accounts/1").end is :status(204) {
+            accounts_and_tones()
+          } else {
+            none
+          }
+        },
+        () => leaver.call(method, target, body),
+      ),
+    )
+
+    expect at_removal is none or at_removal == accounts_and_tones()
+  })
+}
+
+test "when two trustees remove each other at once, one stays" {
+  with_server(() => {
+    trustees = [enroll("ann", "trustee"), enroll("bob", "trustee")]
+    statuses = at_once(2, at => trustees[at].delete("/accounts/{2 - at}").status())
+    expect statuses.sorted() == [204, 401]
+    expect admin().get("/accounts").int_at("items.size") == 1
   })
 }
 
