@@ -28,6 +28,8 @@ SPEC.md is silent on these. Each says what the program does until the owner deci
 10. Once a trustee's removal has been answered, nothing that they sent is saved.
 
 ## Other rules
+- A read that began before its account was removed may still be answered. A write gets 401, or else
+  the removal waits for it.
 - A disabled site still follows the shared settings, keeps its link frequency from other sites, and
   counts in a search by county.
 - Links in different systems may share a frequency, and so may two systems' pairs and names.

@@ -77,6 +77,7 @@ the repeater's output. These are proved too:
   five rules, would pass 100 sites, or names something that isn't there.
 - Every route that saves is declared as a trustee's, and every route but `GET /healthz` as needing a
   token.
+- Every write is in a transaction that has first asked whether its trustee's account is still there.
 
 The compiler checks that the program's only other writes are those that add and remove accounts,
 apart from its migrations and the server library's own records, such as idempotency keys.
@@ -98,6 +99,8 @@ the key of any other county, such as Doña Ana.
   plain list of systems on generated requests.
 - That a spreadsheet won't run the listing's texts, or take them for numbers or dates.
 - Signing in, roles, and refusing to start without an ADMIN_TOKEN of 16 bytes.
+- The answer to whether an account is still there, and that its removal waits for a change that it
+  has under way.
 - That no token is stored or logged, that a stranger can't tell when a system is added, and that
   only a trustee can tell when an account is.
 - Loading and saving, including changes that race, are repeated or are cut off by a crash, and the

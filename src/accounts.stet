@@ -20,6 +20,7 @@ pub data NewAccount is Json { name: Name, role: Role }
 
 // Only the token's hash is stored, so this reply is the one time that it's shown.
 pub fn add_account(trustee: Trustee, edit tx: Tx, new: NewAccount) -> http.Response {
+  access.hold_account(trustee, edit tx)
   token = auth.new_token()
   id = row.required(tx.execute_one<Int>("""
     insert into {access.accounts(trustee)} (name, role, token_hash)
@@ -36,5 +37,6 @@ fn list_accounts(trustee: Trustee, wanted: owned.Wanted<100>) -> Page<Account> {
 }
 
 pub fn remove_account(trustee: Trustee, edit tx: Tx, id: Int) {
+  access.hold_account(trustee, edit tx)
   tx.must_change("delete from {access.accounts(trustee)} where id = {id}")
 }

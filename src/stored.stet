@@ -12,11 +12,12 @@ import ./linked { Repeater, Site, System }
 // Locks the system, calls `change` on it, and saves the difference. Returns the system as it's now
 // stored. A system that doesn't exist is given as an empty one, so this also creates and deletes.
 pub fn update(
-  _: Trustee,
+  trustee: Trustee,
   edit tx: Tx,
   id: Int,
   change: pure fn(edit System) fails Refusal | error.Error,
 ) -> System {
+  access.hold_account(trustee, edit tx)
   key = db_group.key(["{id}"])
   (_, saved) = db_group.update(edit tx, key, System {}, tables_of, System.is_valid, system => {
     keep_rules(edit system, change)
