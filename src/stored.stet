@@ -20,6 +20,12 @@ pub fn update(
   access.hold_account(trustee, edit tx)
   key = db_group.key(["{id}"])
   (_, saved) = db_group.update(edit tx, key, System {}, tables_of, System.is_valid, system => {
+    // `keep_rules` gets what was loaded and leaves what's saved, so no edit goes around its claims.
+    claim before keep_rules(given, _) { given == old system }
+    claim if succeeds {
+      any keep_rules(kept, _) returned _ { kept == system }
+    }
+
     keep_rules(edit system, change)
   }) catch Refusal(refusal) {
     fail error_for(refusal)
