@@ -10,9 +10,24 @@ SPEC.md is silent on these. Each says what the program does until the owner deci
 - **Which tone table is the standard one?** The 50 CTCSS tones from 67.0 to 254.1 Hz. Every system
   has a tone, and there are no digital codes.
 - **May a link use the repeater's own input or output?** It isn't refused, since SPEC.md only keeps
-  links apart from each other. On the air it would jam the repeater, so the owner may want that rule.
+  links apart from each other. On the air it would jam the repeater, so the owner may want that
+  rule. A newly assigned pair would then be refused until a link that's on it had moved.
+- **Must a frequency be one that a repeater or a link may really use?** No. A pair may be anywhere
+  in its band, even at 28.2 MHz, outside the repeaters' part of 10 m. A link may be anything from 1
+  Hz to 3 THz, so 420 typed for 420 MHz is saved, and links 1 Hz apart don't share a frequency. To
+  refuse those, the program needs the owner's segments and channel spacing.
 - **Does each system have its own trustee?** No. The service holds one club, and any of its trustees
   may change any system. Every member sees all of a system, including its link frequencies.
+- **Should the accounts that a trustee added end with that trustee?** They don't, and nothing
+  records who added one. A trustee sees each token that they issue, so one who leaves on bad terms
+  may still have another account's. Ending those accounts would also sign out the people who rightly
+  use them.
+- **Will anyone edit the tables by hand?** The program assumes that it's rare. Postgres lets through
+  the three kinds of mistake that end this page, and it could refuse most of them if it had its own
+  copy of the tone table, the band plan and the limits, with a migration for each change to those.
+- **Should the listing mark every text that has a digit?** It doesn't, so a spreadsheet may turn
+  May 5, Oct-1 or 1 PM into a date or a time. Marking those would also show W7ABC as 'W7ABC. Excel
+  also rounds a link of 100 GHz or more. An Excel workbook in place of CSV would avoid both.
 
 ## Rules that must always hold
 1. Every site listens on the repeater's output plus its offset, exactly, in hertz.
@@ -36,8 +51,13 @@ SPEC.md is silent on these. Each says what the program does until the owner deci
 - Two sites trade link frequencies by way of a spare one, since each request changes one site.
 - A county matches by its whole name, ignoring case, spaces at either end, and whether an accent
   was typed apart from its letter.
-- In the listing, a text that a spreadsheet would run or convert, such as =1+1 or 007, begins with '.
+- A system's or a site's text can't be blank. An account's name can be, if it isn't empty.
+- In the listing, a text that a spreadsheet would run, or would take for a number or a date in
+  figures, begins with ', as =1+1, 007 and 3-4 do.
 - Whoever edits a county by hand has to set its `county_key` too. If Postgres lets a stale key
   through, searches go by the old county until that site or its repeater is next changed.
 - A system that was given an unlisted tone or pair by hand refuses every change that doesn't mend or
   remove it, with 500 if the change is to a site.
+- A text or a frequency that's put outside its limits by hand, such as an empty antenna, has to be
+  mended by hand. Until then its system gets 500, even for a DELETE. So does the whole listing if
+  it's a site's, and any search that finds the system if it's the repeater's.

@@ -41,7 +41,7 @@ The roles are `member`, `coordinator` and `trustee`, and each may do all that th
 | `DELETE /systems/:id/sites/:site_id` | trustee | Removes a site |
 | `POST /accounts` | trustee | Adds an account, and shows its token this once |
 | `GET /accounts`, `DELETE /accounts/:id` | trustee | Lists the accounts, or removes one and ends its token |
-| `GET /healthz` | anyone | Says whether the server is ready |
+| `GET /healthz` | anyone | Says whether the server is taking requests. It doesn't ask the database |
 
 A list has up to 100 `items`, or `limit` of them. Pass its `next` as `after` to get more. A write
 that's sent again with the same `Idempotency-Key` header isn't done twice. A text has up to 100
@@ -70,8 +70,8 @@ with the other sites or a quota gets 409, each with an `error` and a `code`.
 
 So some enabled site always listens on the repeater's input with its tone, and no site's input is
 the repeater's output. These are proved too:
-- Apart from adding or removing a whole system, a route changes either the repeater or one site's
-  own details, and never both. No route takes a system past 100 sites.
+- Apart from adding or removing a whole system, each edit that a route saves changes either the
+  repeater or one site's own details, and never both. No route takes a system past 100 sites.
 - A site that a route adds or changes gets the search key of the county that it now has.
 - Each edit in src/edits.stet does what it's asked, and is refused only if it would break one of the
   five rules, would pass 100 sites, or names something that isn't there.
@@ -83,21 +83,22 @@ The compiler checks that the program's only other writes are those that add and 
 apart from its migrations and the server library's own records, such as idempotency keys.
 
 **Where the proofs stop.** They're about one system in memory, between loading and saving it. They
-don't say that a route picks the edit, the system or the site that its request names, or that a
-token has the right role. The proofs of the five rules say nothing of a system that was already
-broken by hand.
+don't say that a route saves just one edit, that it picks the edit, the system or the site that its
+request names, or that a token has the right role. The proofs of the five rules say nothing of a
+system that was already broken by hand.
 
 **Checked at run time.** The five rules are tested again before each save. Postgres also refuses an
 edit by hand that puts a site out of step, shares a link frequency, leaves no site enabled, or parts
-a county in printable ASCII from its search key. It doesn't know the band plan, the tone table or
-the key of any other county, such as Doña Ana.
+a county in printable ASCII from its search key. It doesn't know the band plan, the tone table, the
+limits on a text or a frequency, or the key of any other county, such as Doña Ana.
 
 **Only tested.**
 - The 50 tones, against a second listing. Neither they nor the band plan came from the coordinating
   body, so compare them with its own.
 - Reading requests, merging a PATCH, replies, searches and the listing, which are compared with a
   plain list of systems on generated requests.
-- That a spreadsheet won't run the listing's texts, or take them for numbers or dates.
+- That the listing marks a text that a spreadsheet would run, or would take for a number or for a
+  date in figures. A date or a time with letters, such as May 5, isn't marked.
 - Signing in, roles, and refusing to start without an ADMIN_TOKEN of 16 bytes.
 - The answer to whether an account is still there, and that its removal waits for a change that it
   has under way.
