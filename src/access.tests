@@ -18,7 +18,7 @@ test "nobody outside the club can tell that a system was added, even someone who
     _ = worlds.secretly(
       owner: mel,
       outsiders: [anonymous(), former],
-      () => admin().post("/systems", system_json([site_json(1)])),
+      () => admin().post("/systems", system_json([site_json(420_100_000)])),
     )
 
     worlds.also_get(["/systems?county=King"])
@@ -28,7 +28,7 @@ test "nobody outside the club can tell that a system was added, even someone who
 test "only a trustee can tell that an account was added" {
   set_time_limit(5m)
   two_worlds.run(with_server, worlds => {
-    _ = set_up_system([1])
+    _ = set_up_system([420_100_000])
     outsiders = [enroll("mel", "member"), enroll("cora", "coordinator"), anonymous()]
     _ = worlds.secretly(
       owner: admin(),
@@ -71,7 +71,7 @@ test "a token is shown once, and is never stored or logged" {
 test "a trustee who has been removed can't repeat a write to see its reply again" {
   with_server(() => {
     former = enroll("former", "trustee").with_header("idempotency-key", "k")
-    body = system_json([site_json(1)])
+    body = system_json([site_json(420_100_000)])
     expect former.post("/systems", body).status() == 201
     expect admin().delete("/accounts/1").status() == 204
     expect former.post("/systems", body).status() == 401

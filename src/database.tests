@@ -20,13 +20,13 @@ fn saves_by_hand(statement: Sql) -> Bool {
 
 test "the database refuses an edit by hand that would put the sites out of step" {
   with_server(() => {
-    path = set_up_system([1, 2])
+    path = set_up_system([420_100_000, 420_200_000])
     before = admin().get(path).body
     expect not saves_by_hand("update repeater set output_hz = 146820000")
     expect not saves_by_hand("update site set input_hz = input_hz + 1 where id = 2")
     expect not saves_by_hand("update site set offset_hz = 600000 where id = 2")
     expect not saves_by_hand("update site set tone_hz = 67.0 where id = 2")
-    expect not saves_by_hand("update site set link_hz = 1 where id = 2")
+    expect not saves_by_hand("update site set link_hz = 420100000 where id = 2")
     expect not saves_by_hand("update site set enabled = false")
     expect not saves_by_hand("delete from site")
     expect admin().get(path).body == before
@@ -39,7 +39,7 @@ test "the database refuses an edit by hand that would put the sites out of step"
 // save.
 test "a system that was given an unlisted tone by hand accepts only a change that mends it" {
   with_server(() => {
-    path = set_up_system([1])
+    path = set_up_system([420_100_000])
     expect saves_by_hand("""
       with changed as (update repeater set tone_hz = 100.1) update site set tone_hz = 100.1
       """)
@@ -59,7 +59,7 @@ fn count_in(county: Str) -> Int {
 
 test "the database refuses an edit by hand that would part a county from its key" {
   with_server(() => {
-    _ = set_up_system([1])
+    _ = set_up_system([420_100_000])
     expect not saves_by_hand("update site set county = 'Pierce'")
     expect not saves_by_hand("update site set county_key = 'pierce'")
     expect not saves_by_hand("update site set county_key = 'King'")
@@ -71,7 +71,7 @@ test "the database refuses an edit by hand that would part a county from its key
 
 test "the database accepts the server's key for any county, and a search finds it" {
   with_server(() => {
-    path = set_up_system([1])
+    path = set_up_system([420_100_000])
     var printable_ascii = ""
     for byte in ' '..='~' { printable_ascii.push_char(Char(byte)) }
     for (county, searched) in [
@@ -90,7 +90,7 @@ test "the database accepts the server's key for any county, and a search finds i
 
 test "a stale key that the database can't see blocks no edit, and is mended with its site" {
   with_server(() => {
-    path = set_up_system([1, 2])
+    path = set_up_system([420_100_000, 420_200_000])
     expect saves_by_hand("update site set county = 'Doña Ana' where id = 2")
     expect admin().patch("{path}/sites/1", `{"antenna":"Whip"}`).status() == 200
     expect admin().patch("{path}/sites/2", `{}`).status() == 200
@@ -101,7 +101,8 @@ test "a stale key that the database can't see blocks no edit, and is mended with
 const system_with_a_stale_key: Sql = """
   with added as (insert into repeater values (1, 'W7ABC', 146940000, -600000, 100.0))
   insert into site values
-    (1, 1, 'Bald Hill', 'Pierce', 'king', 'Whip', 'Yagi', 1, true, 146340000, -600000, 100.0)
+    (1, 1, 'Bald Hill', 'Pierce', 'king', 'Whip', 'Yagi', 420100000, true,
+      146340000, -600000, 100.0)
   """
 
 test "an upgrade mends a key that was already stale" {

@@ -15,23 +15,27 @@ test "the listing has every site, in order of output frequency" {
     cora = enroll("cora", "coordinator")
     expect rows_of(cora.get("/listing.csv")) == [headings]
 
-    _ = admin().post("/systems", system_json([site_json(7)], "UHF", 442_500_000, 5_000_000, "67"))
-    _ = admin().post("/systems", system_json([site_json(9), site_json(8, "Pierce", false)]))
+    _ = admin()
+      .post("/systems", system_json([site_json(420_700_000)], "UHF", 442_500_000, 5_000_000, "67"))
+    _ = admin().post("/systems", system_json([
+      site_json(420_900_000),
+      site_json(420_800_000, "Pierce", false),
+    ]))
     listing = cora.get("/listing.csv")
     expect listing.header("content-type") == "text/csv; charset=utf-8"
     expect listing.header("content-disposition").contains("listing.csv")
     expect rows_of(listing) == [
       headings,
-      "2|W7ABC|2m|146940000|-600000|146340000|100.0|2|Bald Hill|King|Four dipoles|Yagi to the main site|9|yes",
-      "2|W7ABC|2m|146940000|-600000|146340000|100.0|3|Bald Hill|Pierce|Four dipoles|Yagi to the main site|8|no",
-      "1|UHF|70cm|442500000|5000000|447500000|67.0|1|Bald Hill|King|Four dipoles|Yagi to the main site|7|yes",
+      "2|W7ABC|2m|146940000|-600000|146340000|100.0|2|Bald Hill|King|Four dipoles|Yagi to the main site|420900000|yes",
+      "2|W7ABC|2m|146940000|-600000|146340000|100.0|3|Bald Hill|Pierce|Four dipoles|Yagi to the main site|420800000|no",
+      "1|UHF|70cm|442500000|5000000|447500000|67.0|1|Bald Hill|King|Four dipoles|Yagi to the main site|420700000|yes",
     ]
   })
 }
 
 test "a text stays in its cell, and can't run as a formula" {
   with_server(() => {
-    _ = admin().post("/systems", system_json([site_json(1, "a,\"b\"\nc")], "=1+1"))
+    _ = admin().post("/systems", system_json([site_json(420_100_000, "a,\"b\"\nc")], "=1+1"))
     rows = csv.rows(admin().get("/listing.csv").body, ',')
     expect rows.size == 2 and rows[1][1] == "'=1+1" and rows[1][9] == "a,\"b\"\nc"
   })
@@ -40,7 +44,7 @@ test "a text stays in its cell, and can't run as a formula" {
 // The sheet marks such a cell with a ', which makes a spreadsheet show it as it was typed.
 test "no text column lets a spreadsheet run a cell, or turn it into a number or a date" {
   with_server(() => {
-    path = set_up_system([1])
+    path = set_up_system([420_100_000])
     for text in ["007", "3-4", "1E5", "true", "=1+1", "@SUM(A1)"] {
       quoted = json.quote(text)
       _ = admin().patch(path, "\{\"name\":{quoted}\}")
@@ -51,7 +55,7 @@ test "no text column lets a spreadsheet run a cell, or turn it into a number or 
       cell = "'{text}"
       expect rows_of(admin().get("/listing.csv")) == [
         headings,
-        "1|{cell}|2m|146940000|-600000|146340000|100.0|1|{cell}|{cell}|{cell}|{cell}|1|yes",
+        "1|{cell}|2m|146940000|-600000|146340000|100.0|1|{cell}|{cell}|{cell}|{cell}|420100000|yes",
       ]
     }
   })

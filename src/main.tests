@@ -12,14 +12,14 @@ with Keys, keys.KeyChecks = test_keys()
 
 test "only a trustee changes a system, and a stranger sees nothing" {
   with_server(() => {
-    path = set_up_system([1, 2])
+    path = set_up_system([420_100_000, 420_200_000])
     before = admin().get(path).body
     (mel, cora) = (enroll("mel", "member"), enroll("cora", "coordinator"))
     tru = enroll("tru", "trustee")
     writes: List<(Text, Text, Text)> = [
-      ("POST", "/systems", system_json([site_json(1)])),
+      ("POST", "/systems", system_json([site_json(420_100_000)])),
       ("PATCH", path, `{"tone_hz":67.0}`),
-      ("POST", "{path}/sites", site_json(3)),
+      ("POST", "{path}/sites", site_json(420_300_000)),
       ("PATCH", "{path}/sites/1", `{"enabled":false}`),
       ("DELETE", "{path}/sites/2", ""),
       ("DELETE", path, ""),
@@ -43,7 +43,7 @@ test "only a trustee changes a system, and a stranger sees nothing" {
 fn set_up_people(name: Str) -> Customer {
   (trustee, coordinator) = (enroll("{name} t", "trustee"), enroll("{name} c", "coordinator"))
   member = enroll("{name} m", "member")
-  sites = [site_json(1, enabled: false), site_json(2), site_json(3)]
+  sites = [site_json(420_100_000, enabled: false), site_json(420_200_000), site_json(420_300_000)]
   id = trustee.post("/systems", system_json(sites, name)).int_at("id")
   _ = trustee.patch("/systems/{id}", `{"output_hz":146820000}`)
   Customer {
@@ -84,7 +84,7 @@ fn at_once<T: Owned>(count: Size, call: concurrent fn(Int) -> T) -> List<T> {
 
 test "when the last two enabled sites are taken away at once, one stays" {
   with_server(() => {
-    path = set_up_system([1, 2])
+    path = set_up_system([420_100_000, 420_200_000])
     statuses = at_once(2, at => match at {
       0 => admin().patch("{path}/sites/1", `{"enabled":false}`).status()
       else => admin().delete("{path}/sites/2").status()
@@ -97,18 +97,18 @@ test "when the last two enabled sites are taken away at once, one stays" {
 
 test "when several sites ask for one link frequency at once, one gets it" {
   with_server(() => {
-    path = set_up_system([1])
-    statuses = at_once(4, _ => admin().post("{path}/sites", site_json(2)).status())
+    path = set_up_system([420_100_000])
+    statuses = at_once(4, _ => admin().post("{path}/sites", site_json(420_200_000)).status())
     expect statuses.sorted() == [201, 409, 409, 409]
   })
 }
 
 test "a new pair, a new tone and a new site that come at once are all kept, and agree" {
   with_server(() => {
-    path = set_up_system([1])
+    path = set_up_system([420_100_000])
     statuses = at_once(3, at => match at {
       0 => admin().patch(path, `{"output_hz":146820000}`).status()
-      1 => admin().post("{path}/sites", site_json(2)).status()
+      1 => admin().post("{path}/sites", site_json(420_200_000)).status()
       else => admin().patch(path, `{"tone_hz":67.0}`).status()
     })
 
@@ -120,7 +120,7 @@ test "a new pair, a new tone and a new site that come at once are all kept, and 
 
 test "a system that's read while it changes is all old or all new" {
   with_server(() => {
-    path = set_up_system([1, 2])
+    path = set_up_system([420_100_000, 420_200_000])
     targets: List<Text> = [path, "/listing.csv"]
     before = targets.map(target => admin().get(target).body)
     seen = at_once(3, at => match at {
@@ -137,10 +137,10 @@ test "a system that's read while it changes is all old or all new" {
 
 test "a site that's added as its system is removed isn't left behind" {
   with_server(() => {
-    path = set_up_system([1])
+    path = set_up_system([420_100_000])
     statuses = at_once(2, at => match at {
       0 => admin().delete(path).status()
-      else => admin().post("{path}/sites", site_json(2)).status()
+      else => admin().post("{path}/sites", site_json(420_200_000)).status()
     })
 
     expect statuses == [204, 201] or statuses == [204, 404]
@@ -161,7 +161,7 @@ test "once a trustee's removal is answered, nothing that they sent is saved" {
   )
 
   with_server(() => {
-    _ = set_up_system([1])
+    _ = set_up_system([420_100_000])
     leaver = enroll("leaver", "trustee")
     (at_removal, _) = simulate(
       only: [:slow],
@@ -198,19 +198,22 @@ const all_but_one_system: Sql = """
   insert into site (
     repeater_id, location, county, county_key, antenna, link_path, link_hz, enabled, input_hz,
     offset_hz, tone_hz)
-  select id, 'Hill', 'King', 'king', 'Whip', 'Yagi', 1, true, 146340000, -600000, 100.0 from added
+  select id, 'Hill', 'King', 'king', 'Whip', 'Yagi', 420100000, true, 146340000, -600000, 100.0
+  from added
   """
 
 test "when several systems ask for the last of the 200 places at once, one gets it" {
   test_db.run(main, database.Migrations.steps, inserts: [all_but_one_system], () => {
-    statuses = at_once(3, _ => admin().post("/systems", system_json([site_json(1)])).status())
+    statuses =
+      at_once(3, _ => admin().post("/systems", system_json([site_json(420_100_000)])).status())
     expect statuses.sorted() == [201, 409, 409] and row_counts() == (200, 200)
   })
 }
 
 test "a retry doesn't add a system twice, even if a reply is lost" {
   with_server(() => {
-    (client, body) = (admin().with_header("idempotency-key", "k"), system_json([site_json(1)]))
+    (client, body) =
+      (admin().with_header("idempotency-key", "k"), system_json([site_json(420_100_000)]))
     _ = simulate(only: [:lost_reply], () => client.post("/systems", body))
     expect client.post("/systems", body).status() == 201
     expect admin().get("/systems").int_at("items.size") == 1
@@ -220,7 +223,7 @@ test "a retry doesn't add a system twice, even if a reply is lost" {
 test "whatever fails during a change of pair, the system is all old or all new" {
   set_time_limit(5m)
   with_server(() => {
-    path = set_up_system([1, 2, 3])
+    path = set_up_system([420_100_000, 420_200_000, 420_300_000])
     before = admin().get(path).body
     after = before.replace("146940000", "146820000").replace("146340000", "146220000")
     reply = simulate(() => admin().patch(path, `{"output_hz":146820000}`))
@@ -232,7 +235,8 @@ test "whatever fails during a change of pair, the system is all old or all new" 
 test "whatever fails as a system is added, it's saved whole or not at all" {
   set_time_limit(5m)
   with_server(() => {
-    reply = simulate(() => admin().post("/systems", system_json([site_json(1), site_json(2)])))
+    reply = simulate(() => admin()
+      .post("/systems", system_json([site_json(420_100_000), site_json(420_200_000)])))
     counts = row_counts()
     expect counts == (1, 2) or (counts == (0, 0) and reply.end is not :status(201))
   })
@@ -241,7 +245,7 @@ test "whatever fails as a system is added, it's saved whole or not at all" {
 test "whatever fails as a system is removed, it goes whole or not at all" {
   set_time_limit(5m)
   with_server(() => {
-    path = set_up_system([1, 2])
+    path = set_up_system([420_100_000, 420_200_000])
     reply = simulate(() => admin().delete(path))
     counts = row_counts()
     expect counts == (0, 0) or (counts == (1, 2) and reply.end is not :status(204))

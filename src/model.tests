@@ -10,7 +10,6 @@ with scenarios
 with Keys, keys.KeyChecks = test_keys()
 
 // There are few of each thing, so that requests often clash.
-type Link = Int where 1 <= it <= 4
 type Pick = Int where 0 <= it <= 3
 
 table Pair      | output_hz: Int | offset_hz: Int | band: Str | problem: Str {
@@ -20,6 +19,13 @@ table Pair      | output_hz: Int | offset_hz: Int | band: Str | problem: Str {
   on_23cm       | 1_300_000_000  | -20_000_000    | "23cm"    | ""
   odd_split     | 146_940_000    | 5_000_000      | "2m"      | "422 offset_not_allowed"
   over_the_edge | 147_400_001    | 600_000        | "2m"      | "422 input_outside_band"
+}
+
+table Link | hz: Int {
+  first    | 420_100_000
+  second   | 420_200_000
+  third    | 420_300_000
+  fourth   | 420_400_000
 }
 
 table Tone     | hz: Str | problem: Str {
@@ -35,7 +41,7 @@ table County | typed: Str | searched: Str {
   pierce     | "Pierce"   | "pierce"
 }
 
-data NewSite { county: County, link_hz: Link, enabled: Bool }
+data NewSite { county: County, link: Link, enabled: Bool }
 type NewSites = List<NewSite> where it.size <= 3
 
 // Each Pick chooses among the systems or the sites that there are by then.
@@ -51,14 +57,14 @@ type Action =
 type Actions = List<Action> where it.size <= 16
 
 // A site has no settings of its own here, so it can't be out of step.
-data Site { id: Int, county: County, link_hz: Int, enabled: Bool }
+data Site { id: Int, county: County, link: Link, enabled: Bool }
 data System { id: Int, pair: Pair, tone: Tone, sites: List<Site> }
 
 // ## The rules
 
 fn System.problems(self) -> List<Text> {
   var found: List<Text> = [@pair.problem, @tone.problem]
-  if Set.of(@sites.map(site => site.link_hz)).size < @sites.size {
+  if Set.of(@sites.map(site => site.link.hz)).size < @sites.size {
     found.push("409 link_frequency_taken")
   }
 
@@ -83,18 +89,19 @@ fn was_accepted(reply: Reply, status: Int, wanted: System) -> Bool {
 fn object(members: [Text]) -> Text { "\{{members.join(",")}\}" }
 
 fn Pair.members(self) -> Text { "\"output_hz\":{@output_hz},\"offset_hz\":{@offset_hz}" }
+fn Link.member(self) -> Text { "\"link_hz\":{@hz}" }
 fn Tone.member(self) -> Text { "\"tone_hz\":{@hz}" }
 fn County.member(self) -> Text { "\"county\":{json.quote(@typed)}" }
 
 fn NewSite.with_id(self, id: Int) -> Site {
-  Site { id, county: @county, link_hz: @link_hz, enabled: @enabled }
+  Site { id, county: @county, link: @link, enabled: @enabled }
 }
 
 fn Site.details(self) -> Text {
   `"location":"Hill",`
     + @county.member()
     + `,"antenna":"Whip","link_path":"Yagi",`
-    + "\"link_hz\":{@link_hz},\"enabled\":{@enabled}"
+    + "{@link.member()},\"enabled\":{@enabled}"
 }
 
 fn System.input_hz(self) -> Int { @pair.output_hz + @pair.offset_hz }
@@ -121,7 +128,7 @@ fn System.listing_rows(self) -> List<Text> {
   settings = "{@pair.band}|{@pair.output_hz}|{@pair.offset_hz}|{@input_hz()}|{@tone.hz}"
   @sites.map(site => {
     enabled = if site.enabled { "yes" } else { "no" }
-    "{@id}|W7ABC|{settings}|{site.id}|Hill|{site.county.typed}|Whip|Yagi|{site.link_hz}|{enabled}"
+    "{@id}|W7ABC|{settings}|{site.id}|Hill|{site.county.typed}|Whip|Yagi|{site.link.hz}|{enabled}"
   })
 }
 
@@ -178,19 +185,19 @@ fn add_site(edit system: System, new: NewSite) {
   system.sites.push(site)
 }
 
-fn change_site(edit system: System, at: Int, county: County?, link_hz: Link?, enabled: Bool?) {
+fn change_site(edit system: System, at: Int, county: County?, link: Link?, enabled: Bool?) {
   was = system.sites[at]
   var wanted = copy system
   wanted.sites[at] = Site {
     id: was.id,
     county: county else was.county,
-    link_hz: link_hz else was.link_hz,
+    link: link else was.link,
     enabled: enabled else was.enabled,
   }
 
   members = [
     county?.member(),
-    link_hz.map(hz => "\"link_hz\":{hz}"),
+    link?.member(),
     enabled.map(is_on => "\"enabled\":{is_on}"),
   ].filter_map(member => member)
 
@@ -219,9 +226,9 @@ fn act(edit club: List<System>, action: Action) {
       expect admin().delete("/systems/{removed.id}").status() == 204
     }
     :add_site(pick, new) => add_site(edit club[pick % club.size], new)
-    :change_site(pick, site_pick, county, link_hz, enabled) => {
+    :change_site(pick, site_pick, county, link, enabled) => {
       edit system = club[pick % club.size]
-      change_site(edit system, site_pick % system.sites.size, county, link_hz, enabled)
+      change_site(edit system, site_pick % system.sites.size, county, link, enabled)
     }
     :remove_site(pick, site_pick) => {
       edit system = club[pick % club.size]
@@ -238,8 +245,8 @@ fn act(edit club: List<System>, action: Action) {
 fn play(actions: [Action]) {
   with_server(() => {
     sites = [
-      NewSite { county: :king, link_hz: 1, enabled: true },
-      NewSite { county: :pierce, link_hz: 2, enabled: false },
+      NewSite { county: :king, link: :first, enabled: true },
+      NewSite { county: :pierce, link: :second, enabled: false },
     ]
 
     var club = List<System>()
@@ -258,15 +265,15 @@ test "the server agrees with a plain list of systems" (actions: Actions) {
 
 // A quick run generates only a few lists, so this one has each action accepted and refused.
 test "the server agrees with the list on each kind of action" {
-  new = NewSite { county: :loud_king, link_hz: 3, enabled: true }
+  new = NewSite { county: :loud_king, link: :third, enabled: true }
   play([
     :add_system(:on_23cm, :highest, [new]),
     :add_system(:odd_split, :usual, [new]),
     :remove_site(0, 0),
     :add_site(0, new),
     :add_site(0, new),
-    :change_site(0, 0, some(:pierce), 4, false),
-    :change_site(0, 1, none, 4, none),
+    :change_site(0, 0, some(:pierce), some(:fourth), false),
+    :change_site(0, 1, none, some(:fourth), none),
     :change_system(0, some(:minus_on_2m), some(:lowest)),
     :change_system(1, some(:over_the_edge), none),
     :crash,

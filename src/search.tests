@@ -8,10 +8,21 @@ with Keys, keys.KeyChecks = test_keys()
 // Delta and Charlie are on the very edges of their bands.
 fn set_up_club() {
   for body in [
-    system_json([site_json(1, "King"), site_json(2, "King"), site_json(3, "Pierce")], "Bravo"),
-    system_json([site_json(1, "Pierce"), site_json(2, "Doña Ana", false)], "Delta", 148_000_000),
-    system_json([site_json(1, "King")], "Charlie", 420_000_000, 5_000_000),
-    system_json([site_json(1, "Kingman")], "Alfa", 224_100_000, -1_600_000),
+    system_json(
+      [
+        site_json(420_100_000, "King"),
+        site_json(420_200_000, "King"),
+        site_json(420_300_000, "Pierce"),
+      ],
+      "Bravo",
+    ),
+    system_json(
+      [site_json(420_100_000, "Pierce"), site_json(420_200_000, "Doña Ana", false)],
+      "Delta",
+      148_000_000,
+    ),
+    system_json([site_json(420_100_000, "King")], "Charlie", 420_000_000, 5_000_000),
+    system_json([site_json(420_100_000, "Kingman")], "Alfa", 224_100_000, -1_600_000),
   ] {
     expect admin().post("/systems", body).status() == 201
   }

@@ -8,10 +8,10 @@ with Keys, keys.KeyChecks = test_keys()
 
 test "a new site copies the shared settings, and can't be given its own" {
   with_server(() => {
-    path = set_up_system([1])
+    path = set_up_system([420_100_000])
     _ = admin().patch(path, `{"output_hz":147000000,"offset_hz":600000,"tone_hz":88.5}`)
-    details =
-      `"location":"Mt. Erie","county":"Skagit","antenna":"Whip","link_path":"Dish"` + `,"link_hz":2`
+    details = `"location":"Mt. Erie","county":"Skagit","antenna":"Whip","link_path":"Dish"`
+      + `,"link_hz":420200000`
 
     for setting in [`"input_hz":147600000`, `"offset_hz":600000`, `"tone_hz":88.5`] {
       expect admin().post("{path}/sites", "\{{details},{setting}\}").status() == 400
@@ -30,20 +30,22 @@ test "a new site copies the shared settings, and can't be given its own" {
 
 test "two links can't share a frequency, unless they're in different systems" {
   with_server(() => {
-    (path, other_path) = (set_up_system([1, 2]), set_up_system([3]))
-    expect admin().patch("{path}/sites/2", `{"enabled":false,"link_hz":2}`).status() == 200
-    expect refusal(admin().post("{path}/sites", site_json(2))) == "409 link_frequency_taken"
-    expect refusal(admin().patch("{path}/sites/1", `{"link_hz":2}`)) == "409 link_frequency_taken"
-    expect admin().post("{other_path}/sites", site_json(2)).status() == 201
+    (path, other_path) = (set_up_system([420_100_000, 420_200_000]), set_up_system([420_300_000]))
+    expect admin().patch("{path}/sites/2", `{"enabled":false,"link_hz":420200000}`).status() == 200
+    expect refusal(admin().post("{path}/sites", site_json(420_200_000)))
+      == "409 link_frequency_taken"
+    expect refusal(admin().patch("{path}/sites/1", `{"link_hz":420200000}`))
+      == "409 link_frequency_taken"
+    expect admin().post("{other_path}/sites", site_json(420_200_000)).status() == 201
 
     expect admin().delete("{path}/sites/2").status() == 204
-    expect admin().patch("{path}/sites/1", `{"link_hz":2}`).int_at("link_hz") == 2
+    expect admin().patch("{path}/sites/1", `{"link_hz":420200000}`).int_at("link_hz") == 420_200_000
   })
 }
 
 test "the last enabled site can't be disabled or removed" {
   with_server(() => {
-    path = set_up_system([1, 2])
+    path = set_up_system([420_100_000, 420_200_000])
     expect admin().patch("{path}/sites/2", `{"enabled":false}`).status() == 200
     before = admin().get(path).body
     expect refusal(admin().patch("{path}/sites/1", `{"enabled":false}`)) == "409 no_enabled_site"
@@ -58,7 +60,7 @@ test "the last enabled site can't be disabled or removed" {
 
 test "a patch that leaves out `enabled` doesn't enable a site" {
   with_server(() => {
-    path = set_up_system([1, 2])
+    path = set_up_system([420_100_000, 420_200_000])
     before = admin().patch("{path}/sites/2", `{"enabled":false}`).body
     after = admin().patch("{path}/sites/2", `{"antenna":"Whip"}`).body
     expect after == before.replace("Four dipoles", "Whip") and after.contains(`"enabled":false`)
@@ -67,17 +69,18 @@ test "a patch that leaves out `enabled` doesn't enable a site" {
 
 test "a site is only reached through its own system" {
   with_server(() => {
-    (path, _) = (set_up_system([1, 2]), set_up_system([3, 4]))
-    expect refusal(admin().patch("{path}/sites/3", `{"link_hz":5}`)) == "404 no_such_site"
+    (path, _) =
+      (set_up_system([420_100_000, 420_200_000]), set_up_system([420_300_000, 420_400_000]))
+    expect refusal(admin().patch("{path}/sites/3", `{"link_hz":420500000}`)) == "404 no_such_site"
     expect refusal(admin().delete("{path}/sites/3")) == "404 no_such_site"
     expect refusal(admin().delete("/systems/9/sites/3")) == "404 no_such_system"
-    expect refusal(admin().post("/systems/9/sites", site_json(5))) == "404 no_such_system"
+    expect refusal(admin().post("/systems/9/sites", site_json(420_500_000))) == "404 no_such_system"
   })
 }
 
 test "each text has 1 to 100 characters, and isn't blank" {
   with_server(() => {
-    path = set_up_system([1])
+    path = set_up_system([420_100_000])
     for field in ["name", "location", "county", "antenna", "link_path"] {
       target = if field == "name" { copy path } else { "{path}/sites/1" }
       for text in ["x", "é".repeat(100)] {

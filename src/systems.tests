@@ -65,8 +65,11 @@ fn stored_settings() -> List<Text> {
 
 test "a new pair or tone is given once, and every site of that system follows" {
   with_server(() => {
-    _ = admin().post("/systems", system_json([site_json(1), site_json(2, enabled: false)]))
-    _ = set_up_system([1])
+    _ = admin().post("/systems", system_json([
+      site_json(420_100_000),
+      site_json(420_200_000, enabled: false),
+    ]))
+    _ = set_up_system([420_100_000])
     other = "146340000 -600000 100.0"
 
     expect admin().patch("/systems/1", `{"tone_hz":123}`).text_at("sites.1.tone_hz") == "123.0"
@@ -81,7 +84,7 @@ test "a new pair or tone is given once, and every site of that system follows" {
 
 test "a refused change to the repeater changes nothing" {
   with_server(() => {
-    path = set_up_system([1, 2])
+    path = set_up_system([420_100_000, 420_200_000])
     before = admin().get(path).body
     for (body, expected) in [
       (`{"name":"Moved","output_hz":442500000}`, "422 offset_not_allowed"),
@@ -102,7 +105,7 @@ test "a refused change to the repeater changes nothing" {
 
 test "a system is removed with its sites, and no others" {
   with_server(() => {
-    (path, other_path) = (set_up_system([1, 2]), set_up_system([1]))
+    (path, other_path) = (set_up_system([420_100_000, 420_200_000]), set_up_system([420_100_000]))
     other = admin().get(other_path).body
     expect admin().delete(path).status() == 204
     expect refusal(admin().get(path)) == "404 no_such_system"

@@ -29,7 +29,7 @@ const added_later: List<Int> = [
 
 fn is_accepted(tone_hz: Tone) -> Bool {
   repeater = Repeater { ..sample_repeater(), tone_hz }
-  _ = edits.new_system(repeater, [sample_details(1)]) catch _ { return false }
+  _ = edits.new_system(repeater, [sample_details(420_100_000)]) catch _ { return false }
   true
 }
 

@@ -63,9 +63,9 @@ def fill():
 
 def edit(full):
     path = f"/systems/{full['id']}"
-    assert b"too_many_sites" in expect(409, "POST", f"{path}/sites", site(1))
+    assert b"too_many_sites" in expect(409, "POST", f"{path}/sites", site(430_000_000))
     expect(204, "DELETE", f"{path}/sites/{full['sites'][0]['id']}")
-    expect(201, "POST", f"{path}/sites", site(1))
+    expect(201, "POST", f"{path}/sites", site(430_000_000))
 
     # Every site is disabled at once, while the pair changes.
     ids = [each["id"] for each in json.loads(expect(200, "GET", path))["sites"]]
