@@ -103,6 +103,19 @@ test "when several sites ask for one link frequency at once, one gets it" {
   })
 }
 
+test "when a new pair and a link ask for one frequency at once, one gets it" {
+  with_server(() => {
+    path = set_up_system([420_100_000])
+    statuses = at_once(3, at => match at {
+      0 => admin().patch(path, `{"output_hz":146820000}`).status()
+      1 => admin().post("{path}/sites", site_json(146_220_000)).status()
+      else => admin().patch("{path}/sites/1", `{"link_hz":146820000}`).status()
+    })
+
+    expect statuses == [200, 409, 409] or statuses == [409, 201, 200]
+  })
+}
+
 test "a new pair, a new tone and a new site that come at once are all kept, and agree" {
   with_server(() => {
     path = set_up_system([420_100_000])

@@ -1,0 +1,142 @@
+// Tests of which frequencies a link may have, and of systems that were saved before those rules.
+import csv
+import keys
+import server/scenarios { Reply }
+import ./scenes { admin, refusal, site_json, system_json, test_keys, with_old_system, with_server }
+
+with scenarios
+with Keys, keys.KeyChecks = test_keys()
+
+// System 1 sends on 444.1 MHz and listens on 449.1 MHz. Site 1 is enabled, and site 2 isn't.
+fn with_new_system(scene: fn()) {
+  with_server(() => {
+    sites = [site_json(420_100_000), site_json(447_200_000, enabled: false)]
+    body = system_json(sites, output_hz: 444_100_000, offset_hz: 5_000_000)
+    expect admin().post("/systems", body).status() == 201
+    scene()
+  })
+}
+
+fn shown() -> Text { admin().get("/systems/1").body }
+
+fn shown_links() -> List<Int> {
+  reply = admin().get("/systems/1")
+  List.filled_by(reply.int_at("sites.size"), at => reply.int_at("sites.{at}.link_hz"))
+}
+
+fn add_link(link_hz: Int, enabled: Bool = true) -> Reply {
+  admin().post("/systems/1/sites", site_json(link_hz, enabled: enabled))
+}
+
+fn move_link(site_id: Int, link_hz: Int) -> Reply {
+  admin().patch("/systems/1/sites/{site_id}", "\{\"link_hz\":{link_hz}\}")
+}
+
+fn expect_pair_to_be_blocked(patch: Str, site_id: Int) {
+  before = shown()
+  reply = admin().patch("/systems/1", patch)
+  expect refusal(reply) == "409 link_on_repeater_pair"
+  expect reply.text_at("error") == "the link of site {site_id} is on that pair, so move it first"
+  expect shown() == before
+}
+
+// ## The repeater's own pair
+
+test "a link can't be added on its repeater's output or input, or moved there" {
+  with_new_system(() => {
+    before = shown()
+    for link_hz in [444_100_000, 449_100_000] {
+      expect refusal(add_link(link_hz)) == "409 link_on_repeater_pair"
+      expect refusal(add_link(link_hz, enabled: false)) == "409 link_on_repeater_pair"
+      expect refusal(move_link(1, link_hz)) == "409 link_on_repeater_pair"
+      expect refusal(move_link(2, link_hz)) == "409 link_on_repeater_pair"
+    }
+
+    expect shown() == before
+    for link_hz in [449_125_000, 449_100_001, 444_099_999] {
+      expect add_link(link_hz).status() == 201
+    }
+  })
+}
+
+test "a new system can't have a link on its own pair, but can on another system's" {
+  with_new_system(() => {
+    for link_hz in [146_340_000, 146_940_000] {
+      body = system_json([site_json(link_hz)])
+      expect refusal(admin().post("/systems", body)) == "409 link_on_repeater_pair"
+    }
+
+    expect admin().get("/systems").int_at("items.size") == 1
+    expect admin().post("/systems", system_json([site_json(444_100_000)])).status() == 201
+  })
+}
+
+test "a new pair that lands on a link is refused until that link has moved" {
+  with_new_system(() => {
+    assignment = `{"output_hz":442200000,"tone_hz":67.0}`
+    expect_pair_to_be_blocked(assignment, 2)
+    expect_pair_to_be_blocked(`{"output_hz":447200000,"offset_hz":-5000000}`, 2)
+
+    expect move_link(2, 420_200_000).status() == 200
+    expect admin().patch("/systems/1", assignment).status() == 200
+    expect shown().count(`"input_hz":447200000,"offset_hz":5000000,"tone_hz":67.0}`) == 2
+  })
+}
+
+test "of two sites that are in a pair's way, the lower id is given, whichever is on the output" {
+  with_new_system(() => {
+    expect add_link(442_200_000).int_at("id") == 3
+    expect_pair_to_be_blocked(`{"output_hz":442200000}`, 2)
+    expect_pair_to_be_blocked(`{"output_hz":447200000,"offset_hz":-5000000}`, 2)
+  })
+}
+
+// ## Systems that were saved earlier
+
+test "an old system is shown, found, listed and removed with the links that it has" {
+  with_old_system(() => {
+    expect shown_links() == [444_100_000, 449_100_000, 420]
+    expect admin().get("/systems?band=70cm&county=king").int_at("items.0.id") == 1
+    rows = csv.rows(admin().get("/listing.csv").body, ',')
+    expect rows.map(row => row[12]) == ["link_hz", "444100000", "449100000", "420"]
+
+    expect admin().delete("/systems/1/sites/2").status() == 204
+    expect admin().delete("/systems/1").status() == 204
+  })
+}
+
+test "an old system accepts a change that leaves its pair and its links as they are" {
+  with_old_system(() => {
+    new_tone = `{"output_hz":444100000,"offset_hz":5000000,"tone_hz":103.5}`
+    expect admin().patch("/systems/1", new_tone).status() == 200
+    for at, link_hz in shown_links() {
+      site = "/systems/1/sites/{at + 1}"
+      expect admin().patch(site, "\{\"antenna\":\"Dish\",\"link_hz\":{link_hz}\}").status() == 200
+      expect admin().patch(site, `{"enabled":false}`).status() == 200
+      expect admin().patch(site, `{"enabled":true}`).status() == 200
+    }
+
+    expect add_link(420_300_000).status() == 201
+    expect shown_links() == [444_100_000, 449_100_000, 420, 420_300_000]
+  })
+}
+
+test "an old system's links are mended one at a time, in any order, and can't go back" {
+  site_ids = each([1, 2, 3], [1, 3, 2], [2, 1, 3], [2, 3, 1], [3, 1, 2], [3, 2, 1])
+  with_old_system(() => {
+    for id in site_ids {
+      expect move_link(id, 420_000_000 + id * 100_000).status() == 200
+    }
+
+    expect refusal(move_link(1, 444_100_000)) == "409 link_on_repeater_pair"
+    expect shown_links() == [420_100_000, 420_200_000, 420_300_000]
+  })
+}
+
+test "an old system's new pair is compared with every link, even if half of it is as it was" {
+  with_old_system(() => {
+    expect_pair_to_be_blocked(`{"offset_hz":-5000000}`, 1)
+    expect admin().patch("/systems/1", `{"output_hz":443000000}`).status() == 200
+    expect shown_links() == [444_100_000, 449_100_000, 420]
+  })
+}
