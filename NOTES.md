@@ -41,6 +41,7 @@ SPEC.md is silent on these. Each says what the program does until the owner deci
 8. The key by which a search finds a site is made from the county that the site has now.
 9. A token is never stored or logged, and only a trustee sees the accounts.
 10. Once a trustee's removal has been answered, nothing that they sent is saved.
+11. No change puts a link on its repeater's input or output, or either of those on a link.
 
 ## Other rules
 - A read that began before its account was removed may still be answered. A write gets 401, or else

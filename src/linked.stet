@@ -1,5 +1,6 @@
 // A linked system, which is a repeater and all of its receiver sites, and the rules that it keeps.
-// The rules are written from SPEC.md, apart from the edits that they judge. Don't merge the two.
+// The rules are written from SPEC.md and NOTES.md, apart from the edits that they judge. Don't
+// merge the two.
 
 import json { Json }
 import sql { Row }
@@ -93,6 +94,30 @@ pub fn System.has_an_enabled_site(self) -> Bool {
 // stale shouldn't stop a trustee from changing the other sites.
 pub spec fn Site.has_its_county_key(self) -> Bool {
   @county_key == unicode.name_key(@details.county)
+}
+
+// ## The rules for a link's frequency
+// These judge a change, and aren't part of `is_valid`. A system that was saved before them may
+// break them, and `is_valid` would then refuse every change that didn't mend all its links at once.
+
+pub spec fn Repeater.is_clear_of(self, link_hz: Int) -> Bool {
+  link_hz != @output_hz and link_hz != @output_hz + @offset_hz
+}
+
+pub spec fn System.has_the_pair_of(self, other: Repeater) -> Bool {
+  @repeater?.output_hz == other.output_hz and @repeater?.offset_hz == other.offset_hz
+}
+
+pub spec fn System.has_link(self, id: Int, link_hz: Int) -> Bool {
+  @sites.get(id) is some(site) and site.details.link_hz == link_hz
+}
+
+// No site hears a link in place of its users, and no link has to compete with the transmitter.
+pub spec fn System.is_free_of_jamming(self) -> Bool {
+  every _, site in @sites {
+    @repeater?.output_hz != site.details.link_hz
+      and every _, listener in @sites { listener.input_hz != site.details.link_hz }
+  }
 }
 
 // ## What the rules come to

@@ -1,10 +1,11 @@
 // Runs generated requests on the server and on a plain list, and compares all that each shows. The
-// list's rules are written from SPEC.md and README.md, so don't call the server's code from them.
+// list's rules are written from SPEC.md, README.md and NOTES.md, so don't call the server's code
+// from them.
 import csv
 import json
 import keys
 import server/scenarios { Reply, kill, start }
-import ./scenes { admin, refusal, test_keys, with_server }
+import ./scenes { admin, refusal, test_keys, with_old_system }
 
 with scenarios
 with Keys, keys.KeyChecks = test_keys()
@@ -16,16 +17,22 @@ table Pair      | output_hz: Int | offset_hz: Int | band: Str | problem: Str {
   minus_on_2m   | 146_940_000    | -600_000       | "2m"      | ""
   plus_on_2m    | 147_400_000    | 600_000        | "2m"      | ""
   on_70cm       | 442_500_000    | 5_000_000      | "70cm"    | ""
+  old_pair      | 444_100_000    | 5_000_000      | "70cm"    | ""
+  old_reversed  | 444_100_000    | -5_000_000     | "70cm"    | ""
   on_23cm       | 1_300_000_000  | -20_000_000    | "23cm"    | ""
   odd_split     | 146_940_000    | 5_000_000      | "2m"      | "422 offset_not_allowed"
   over_the_edge | 147_400_001    | 600_000        | "2m"      | "422 input_outside_band"
 }
 
-table Link | hz: Int {
-  first    | 420_100_000
-  second   | 420_200_000
-  third    | 420_300_000
-  fourth   | 420_400_000
+table Link     | hz: Int {
+  first        | 420_100_000
+  second       | 420_200_000
+  third        | 420_300_000
+  fourth       | 420_400_000
+  input_on_2m  | 146_340_000
+  old_output   | 444_100_000
+  old_input    | 449_100_000
+  typed_in_mhz | 420
 }
 
 table Tone     | hz: Str | problem: Str {
@@ -62,8 +69,16 @@ data System { id: Int, pair: Pair, tone: Tone, sites: List<Site> }
 
 // ## The rules
 
-fn System.problems(self) -> List<Text> {
+// `was` is the system before the request, if there was one.
+fn System.problems(self, was: System?) -> List<Text> {
   var found: List<Text> = [@pair.problem, @tone.problem]
+  for site in @sites {
+    is_new_link = was?.sites.first_where(old_site => old_site.id == site.id)?.link != site.link
+    if (is_new_link or was?.pair != @pair) and @is_on_the_pair(site) {
+      found.push("409 link_on_repeater_pair")
+    }
+  }
+
   if Set.of(@sites.map(site => site.link.hz)).size < @sites.size {
     found.push("409 link_frequency_taken")
   }
@@ -72,9 +87,13 @@ fn System.problems(self) -> List<Text> {
   found.filter(problem => problem != "")
 }
 
+fn System.is_on_the_pair(self, site: Site) -> Bool {
+  [@pair.output_hz, @input_hz()].has(site.link.hz)
+}
+
 // Expects the server to have accepted a request just if the system that it asks for has no problem.
-fn was_accepted(reply: Reply, status: Int, wanted: System) -> Bool {
-  problems = wanted.problems()
+fn was_accepted(reply: Reply, status: Int, was: System?, wanted: System) -> Bool {
+  problems = wanted.problems(was)
   if problems.is_empty() {
     expect reply.status() == status
   } else {
@@ -157,7 +176,7 @@ fn add_system(edit club: List<System>, pair: Pair, tone: Tone, sites: [NewSite])
   sites_json = wanted.sites.map(site => object([site.details()])).join(",")
   body = object([`"name":"W7ABC"`, pair.members(), tone.member(), "\"sites\":[{sites_json}]"])
   reply = admin().post("/systems", body)
-  if not was_accepted(reply, 201, wanted) { return }
+  if not was_accepted(reply, 201, none, wanted) { return }
 
   wanted.id = reply.int_at("id")
   for at in 0..sites.size { wanted.sites[at].id = reply.int_at("sites.{at}.id") }
@@ -169,7 +188,15 @@ fn change_system(edit system: System, pair: Pair?, tone: Tone?) {
   wanted = System { ..copy system, pair: pair else system.pair, tone: tone else system.tone }
   members = [pair?.members(), tone?.member()].filter_map(member => member)
   reply = admin().patch("/systems/{system.id}", object(members))
-  if not was_accepted(reply, 200, wanted) { return }
+  if not was_accepted(reply, 200, system, wanted) {
+    if reply.status() == 409 {
+      in_the_way = wanted.sites.filter(site => wanted.is_on_the_pair(site)).map(site => site.id)
+      expect reply.text_at("error").words().filter_map(word => word.to_int())
+        == in_the_way.sorted()[..1]
+    }
+
+    return
+  }
 
   expect reply.body == wanted.json()
   system = wanted
@@ -178,7 +205,7 @@ fn change_system(edit system: System, pair: Pair?, tone: Tone?) {
 fn add_site(edit system: System, new: NewSite) {
   wanted = System { ..copy system, sites: system.sites + [new.with_id(0)] }
   reply = admin().post("/systems/{system.id}/sites", object([new.with_id(0).details()]))
-  if not was_accepted(reply, 201, wanted) { return }
+  if not was_accepted(reply, 201, system, wanted) { return }
 
   site = new.with_id(reply.int_at("id"))
   expect reply.body == system.site_json(site)
@@ -202,7 +229,7 @@ fn change_site(edit system: System, at: Int, county: County?, link: Link?, enabl
   ].filter_map(member => member)
 
   reply = admin().patch("/systems/{system.id}/sites/{was.id}", object(members))
-  if not was_accepted(reply, 200, wanted) { return }
+  if not was_accepted(reply, 200, system, wanted) { return }
 
   expect reply.body == wanted.site_json(wanted.sites[at])
   system = wanted
@@ -212,7 +239,7 @@ fn remove_site(edit system: System, at: Int) {
   var wanted = copy system
   site = wanted.sites.remove(at)
   reply = admin().delete("/systems/{system.id}/sites/{site.id}")
-  if was_accepted(reply, 204, wanted) { system = wanted }
+  if was_accepted(reply, 204, system, wanted) { system = wanted }
 }
 
 fn act(edit club: List<System>, action: Action) {
@@ -241,15 +268,28 @@ fn act(edit club: List<System>, action: Action) {
   }
 }
 
-// The club starts with two systems, each with one site that's enabled and one that isn't.
+// What `with_old_system` starts with.
+fn old_system() -> System {
+  sites = [(1, Link.old_output), (2, :old_input), (3, :typed_in_mhz)].map(((id, link)) => Site {
+    id,
+    county: :king,
+    link,
+    enabled: true,
+  })
+
+  System { id: 1, pair: :old_pair, tone: :usual, sites }
+}
+
+// The club starts with an old system, whose links need mending, and two new ones. Each of those has
+// one site that's enabled and one that isn't.
 fn play(actions: [Action]) {
-  with_server(() => {
+  with_old_system(() => {
     sites = [
       NewSite { county: :king, link: :first, enabled: true },
       NewSite { county: :pierce, link: :second, enabled: false },
     ]
 
-    var club = List<System>()
+    var club: List<System> = [old_system()]
     for pair in [Pair.on_70cm, :minus_on_2m] { add_system(edit club, pair, :usual, sites) }
     for action in actions {
       act(edit club, action)
@@ -269,15 +309,28 @@ test "the server agrees with the list on each kind of action" {
   play([
     :add_system(:on_23cm, :highest, [new]),
     :add_system(:odd_split, :usual, [new]),
-    :remove_site(0, 0),
-    :add_site(0, new),
-    :add_site(0, new),
-    :change_site(0, 0, some(:pierce), some(:fourth), false),
-    :change_site(0, 1, none, some(:fourth), none),
-    :change_system(0, some(:minus_on_2m), some(:lowest)),
-    :change_system(1, some(:over_the_edge), none),
+    :remove_site(1, 0),
+    :add_site(1, new),
+    :add_site(1, new),
+    :change_site(1, 0, some(:pierce), some(:fourth), false),
+    :change_site(1, 1, none, some(:fourth), none),
+    :change_system(1, some(:minus_on_2m), some(:lowest)),
+    :change_system(2, some(:over_the_edge), none),
     :crash,
-    :remove_site(0, 0),
-    :remove_system(1),
+    :remove_site(1, 0),
+    :remove_system(2),
+  ])
+}
+
+test "the server agrees with the list on each link, in an old system and in a new one" {
+  link = each(Link.all)
+  new = NewSite { county: :king, link, enabled: true }
+  play([
+    :add_system(:minus_on_2m, :usual, [new]),
+    :add_site(2, new),
+    :change_site(1, 1, none, link, none),
+    :change_system(1, some(:old_pair), none),
+    :change_site(0, 0, some(:pierce), link, none),
+    :change_system(0, some(:old_reversed), none),
   ])
 }

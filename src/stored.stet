@@ -67,6 +67,20 @@ fn keep_rules(edit system: System, change: pure fn(edit System) fails Refusal | 
     }
   }
 
+  // Rule 11: a link is on the repeater's pair only if neither the link nor the pair has changed.
+  claim if succeeds and system.repeater is some(repeater) {
+    every id, site in system.sites {
+      repeater.is_clear_of(site.details.link_hz)
+        or ((old system).has_link(id, site.details.link_hz)
+          and (old system).has_the_pair_of(repeater))
+    }
+  }
+
+  // The harm that it's there to prevent.
+  claim if succeeds and (old system).is_valid() and (old system).is_free_of_jamming() {
+    system.is_free_of_jamming()
+  }
+
   change(edit system)
 }
 
