@@ -9,9 +9,6 @@ SPEC.md is silent on these. Each says what the program does until the owner deci
   is an offset of 2 m.
 - **Which tone table is the standard one?** The 50 CTCSS tones from 67.0 to 254.1 Hz. Every system
   has a tone, and there are no digital codes.
-- **May a link use the repeater's own input or output?** It isn't refused, since SPEC.md only keeps
-  links apart from each other. On the air it would jam the repeater, so the owner may want that
-  rule. A newly assigned pair would then be refused until a link that's on it had moved.
 - **Must a frequency be one that a repeater or a link may really use?** No. A pair may be anywhere
   in its band, even at 28.2 MHz, outside the repeaters' part of 10 m. A link may be anything from 1
   Hz to 3 THz, so 420 typed for 420 MHz is saved, and links 1 Hz apart don't share a frequency. To
@@ -42,6 +39,8 @@ SPEC.md is silent on these. Each says what the program does until the owner deci
 9. A token is never stored or logged, and only a trustee sees the accounts.
 10. Once a trustee's removal has been answered, nothing that they sent is saved.
 11. No change puts a link on its repeater's input or output, or either of those on a link.
+12. A system that was saved before the rules for links can still be read and mended, and rules 1 to
+    10 hold for it.
 
 ## Other rules
 - A read that began before its account was removed may still be answered. A write gets 401, or else

@@ -60,6 +60,15 @@ with the other sites or a quota gets 409, each with an `error` and a `code`.
 | `33cm` | 902 to 928 | -12 MHz, -25 MHz |
 | `23cm` | 1240 to 1300 | -12 MHz, -20 MHz |
 
+## Links
+No link may be exactly on its own system's input or output, even if its site is disabled. A request
+that would put it there gets 409 `link_on_repeater_pair`. So a link can stand in the way of a new
+pair, and has to be moved first. The `error` then gives its site's id, or the lower id of two.
+
+A system that was saved earlier may have such links, and keeps them until a trustee mends them,
+which can be done one at a time. A link is judged only when its site is added or its `link_hz` gets
+a different value. The pair is compared with every link when the output or the offset does.
+
 ## How sure it is
 **Proved.** If a system keeps these five rules, it still does after any change that a route makes:
 - Every site has the repeater's offset, and an input of the output plus that offset.
@@ -70,11 +79,13 @@ with the other sites or a quota gets 409, each with an `error` and a `code`.
 
 So some enabled site always listens on the repeater's input with its tone, and no site's input is
 the repeater's output. These are proved too:
+- No change puts a link on its repeater's input or output, or either of those on a link. One that's
+  there already can stay only while both it and the pair are unchanged.
 - Apart from adding or removing a whole system, each edit that a route saves changes either the
   repeater or one site's own details, and never both. No route takes a system past 100 sites.
 - A site that a route adds or changes gets the search key of the county that it now has.
 - Each edit in src/edits.stet does what it's asked, and is refused only if it would break one of the
-  five rules, would pass 100 sites, or names something that isn't there.
+  five rules or a rule under Links, would pass 100 sites, or names something that isn't there.
 - Every route that saves is declared as a trustee's, and every route but `GET /healthz` as needing a
   token.
 - Every write is in a transaction that has first asked whether its trustee's account is still there.
@@ -97,6 +108,8 @@ limits on a text or a frequency, or the key of any other county, such as Doña A
   body, so compare them with its own.
 - Reading requests, merging a PATCH, replies, searches and the listing, which are compared with a
   plain list of systems on generated requests.
+- Which status and code a refusal gets, and which site it names.
+- That a system which was saved before the rules for links is still shown, found, listed and removed.
 - That the listing marks a text that a spreadsheet would run, or would take for a number or for a
   date in figures. A date or a time with letters, such as May 5, isn't marked.
 - Signing in, roles, and refusing to start without an ADMIN_TOKEN of 16 bytes.

@@ -17,6 +17,8 @@ pub type Refusal =
   | input_outside_band
   | tone_not_standard
   | link_frequency_taken
+  | link_on_repeater_pair
+  | pair_on_link(site_id: Int)
   | no_enabled_site
   | too_many_sites
 
@@ -27,6 +29,7 @@ pub fn new_system(repeater: Repeater, sites: [SiteDetails]) -> System {
       and tones.standard.has(repeater.tone_hz)
       and sites.size <= 100
       and sites.any(details => details.enabled)
+      and (every details in sites { repeater.is_clear_of(details.link_hz) })
       and every i in 0..sites.size {
         every j in 0..i { sites[i].link_hz != sites[j].link_hz }
       })
@@ -58,6 +61,8 @@ pub fn new_system(repeater: Repeater, sites: [SiteDetails]) -> System {
       every j in 0..i { sites[i].link_hz != sites[j].link_hz }
     }
 
+    invariant every i in 0..at { repeater.is_clear_of(sites[i].link_hz) }
+
     add_site(edit system, details)
   }
 
@@ -67,11 +72,13 @@ pub fn new_system(repeater: Repeater, sites: [SiteDetails]) -> System {
 
 // Gives the repeater a new name, pair or tone. Every site follows, whether or not it's enabled.
 pub fn set_repeater(edit system: System, repeater: Repeater) {
-  // Nothing about the sites can stand in the way of a lawful assignment.
+  // Only a link that's on a new pair can stand in the way of a lawful assignment.
   claim succeeds
     == ((old system).repeater is not none
       and repeater.follows_the_band_plan()
-      and tones.standard.has(repeater.tone_hz))
+      and tones.standard.has(repeater.tone_hz)
+      and ((old system).has_the_pair_of(repeater)
+        or every _, site in (old system).sites { repeater.is_clear_of(site.details.link_hz) }))
   claim if succeeds { system.repeater == repeater }
 
   // No site is lost or gained, and each keeps its own details.
@@ -79,8 +86,12 @@ pub fn set_repeater(edit system: System, repeater: Repeater) {
     system.sites.get(id)?.details == (old system).sites.get(id)?.details
   }
 
-  _ = repeater_of(system)
+  was = repeater_of(system)
   check_repeater(repeater)
+  if repeater.output_hz != was.output_hz or repeater.offset_hz != was.offset_hz {
+    check_new_pair(system, repeater)
+  }
+
   system.repeater = repeater
   for _, edit site in system.sites { site = following(repeater, site.details) }
 }
@@ -88,8 +99,9 @@ pub fn set_repeater(edit system: System, repeater: Repeater) {
 // The new site copies the shared settings from the repeater.
 pub fn add_site(edit system: System, details: SiteDetails) {
   claim succeeds
-    == ((old system).repeater is not none
+    == ((old system).repeater is some(repeater)
       and (old system).sites.size < 100
+      and repeater.is_clear_of(details.link_hz)
       and every _, site in (old system).sites { site.details.link_hz != details.link_hz })
   claim if succeeds {
     system.sites.size == (old system).sites.size + 1
@@ -101,15 +113,17 @@ pub fn add_site(edit system: System, details: SiteDetails) {
 
   repeater = repeater_of(system)
   if system.sites.size >= max_sites { fail Refusal.too_many_sites }
+  check_new_link(repeater, details.link_hz)
   check_link_is_free(system, details.link_hz, none)
   maps.add(edit system.sites, following(repeater, details))
 }
 
 pub fn set_site(edit system: System, id: Int, details: SiteDetails) {
   claim succeeds
-    == ((old system).repeater is not none
+    == ((old system).repeater is some(repeater)
       and (old system).sites.has(id)
       and (details.enabled or has_another_enabled(old system, id))
+      and ((old system).has_link(id, details.link_hz) or repeater.is_clear_of(details.link_hz))
       and every other_id, other in (old system).sites {
         other_id == id or other.details.link_hz != details.link_hz
       })
@@ -118,7 +132,8 @@ pub fn set_site(edit system: System, id: Int, details: SiteDetails) {
   claim changes_only(old system, system, id)
 
   repeater = repeater_of(system)
-  _ = details_of(system, id)
+  was = details_of(system, id)
+  if details.link_hz != was.link_hz { check_new_link(repeater, details.link_hz) }
   check_link_is_free(system, details.link_hz, id)
   system.sites[id] = following(repeater, details)
   check_enabled(system)
@@ -171,6 +186,22 @@ fn check_repeater(repeater: Repeater) {
   if not band.allows(repeater.offset_hz) { fail Refusal.offset_not_allowed }
   if not band.has(repeater.input_hz()) { fail Refusal.input_outside_band }
   if not tones.standard.has(repeater.tone_hz) { fail Refusal.tone_not_standard }
+}
+
+// A link or a pair is checked only when it's new, so that a system which was saved before these
+// checks can be mended a link at a time.
+fn check_new_link(repeater: Repeater, link_hz: Int) {
+  if is_on_pair(repeater, link_hz) { fail Refusal.link_on_repeater_pair }
+}
+
+fn check_new_pair(system: System, repeater: Repeater) {
+  in_the_way =
+    system.sites.keys().filter(id => is_on_pair(repeater, system.sites[id].details.link_hz))
+  if in_the_way.min() is some(site_id) { fail Refusal.pair_on_link(site_id) }
+}
+
+fn is_on_pair(repeater: Repeater, link_hz: Int) -> Bool {
+  link_hz == repeater.output_hz or link_hz == repeater.input_hz()
 }
 
 // A site that's being changed may keep its own frequency, so its id is `own_id`.

@@ -100,19 +100,27 @@ spec fn differ_in_one_site_at_most(before: System, after: System) -> Bool {
 }
 
 fn error_for(refusal: Refusal) -> error.Error {
-  (status, reason): (u16, error.Sentence) = match refusal {
-    :no_such_system => (404, "there's no such system")
-    :no_such_site => (404, "this system has no such site")
-    :output_in_no_band => (422, "the output isn't in a band that has repeaters")
-    :offset_not_allowed => (422, "that offset isn't allowed on the output's band")
-    :input_outside_band => (422, "that offset would put the input outside the band")
-    :tone_not_standard => (422, "that tone isn't in the standard table")
-    :link_frequency_taken => (409, "another link in this system has that frequency")
-    :no_enabled_site => (409, "a system needs at least one enabled site")
-    :too_many_sites => (409, "a system may have at most {edits.max_sites} sites")
+  (status, code, reason): (u16, error.Sentence, error.Sentence) = match refusal {
+    :no_such_system => (404, "no_such_system", "there's no such system")
+    :no_such_site => (404, "no_such_site", "this system has no such site")
+    :output_in_no_band =>
+      (422, "output_in_no_band", "the output isn't in a band that has repeaters")
+    :offset_not_allowed =>
+      (422, "offset_not_allowed", "that offset isn't allowed on the output's band")
+    :input_outside_band =>
+      (422, "input_outside_band", "that offset would put the input outside the band")
+    :tone_not_standard => (422, "tone_not_standard", "that tone isn't in the standard table")
+    :link_frequency_taken =>
+      (409, "link_frequency_taken", "another link in this system has that frequency")
+    :link_on_repeater_pair =>
+      (409, "link_on_repeater_pair", "a link can't be on its repeater's input or output")
+    :pair_on_link(site_id) =>
+      (409, "link_on_repeater_pair", "the link of site {site_id} is on that pair, so move it first")
+    :no_enabled_site => (409, "no_enabled_site", "a system needs at least one enabled site")
+    :too_many_sites => (409, "too_many_sites", "a system may have at most {edits.max_sites} sites")
   }
 
-  error.new(status, reason, code: "{refusal}")
+  error.new(status, reason, code)
 }
 
 // A quota, since the coordinator's listing is built in memory.
