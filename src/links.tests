@@ -91,6 +91,45 @@ test "of two sites that are in a pair's way, the lower id is given, whichever is
   })
 }
 
+// ## The bands
+
+test "a link in no band is refused in a new system, in a new site and in a change" {
+  with_new_system(() => {
+    before = shown()
+    for link_hz in [
+      420, 420_100, 27_999_999, 42_010_000, 121_500_000, 419_999_999, 450_000_001, 1_239_999_999,
+    ] {
+      body = system_json([site_json(link_hz)])
+      expect refusal(admin().post("/systems", body)) == "422 link_in_no_band"
+      expect refusal(add_link(link_hz)) == "422 link_in_no_band"
+      expect refusal(add_link(link_hz, enabled: false)) == "422 link_in_no_band"
+      expect refusal(move_link(1, link_hz)) == "422 link_in_no_band"
+    }
+
+    expect shown() == before and admin().get("/systems").int_at("items.size") == 1
+  })
+}
+
+test "a link that's no radio frequency at all is malformed" {
+  with_new_system(() => {
+    for link_hz in [0, -420_100_000, 3_000_000_000_001] {
+      expect admin().post("/systems", system_json([site_json(link_hz)])).status() == 400
+      expect add_link(link_hz).status() == 400 and move_link(1, link_hz).status() == 400
+    }
+  })
+}
+
+test "a link may be on a band's edge, on another band than its repeater, or above 1300 MHz" {
+  with_new_system(() => {
+    for link_hz in [
+      28_000_000, 420_000_000, 450_000_000, 1_300_000_000, 1_300_000_001, 5_800_000_000,
+      3_000_000_000_000,
+    ] {
+      expect add_link(link_hz).status() == 201
+    }
+  })
+}
+
 // ## Systems that were saved earlier
 
 test "an old system is shown, found, listed and removed with the links that it has" {
@@ -129,7 +168,14 @@ test "an old system's links are mended one at a time, in any order, and can't go
     }
 
     expect refusal(move_link(1, 444_100_000)) == "409 link_on_repeater_pair"
+    expect refusal(move_link(3, 420)) == "422 link_in_no_band"
     expect shown_links() == [420_100_000, 420_200_000, 420_300_000]
+  })
+}
+
+test "an old link that's in no band can't move to another frequency that's in none" {
+  with_old_system(() => {
+    expect refusal(move_link(3, 420_100)) == "422 link_in_no_band"
   })
 }
 
