@@ -39,7 +39,8 @@ SPEC.md is silent on these. Each says what the program does until the owner deci
 9. A token is never stored or logged, and only a trustee sees the accounts.
 10. Once a trustee's removal has been answered, nothing that they sent is saved.
 11. No change puts a link on its repeater's input or output, or either of those on a link.
-12. A system that was saved before the rules for links can still be read and mended, and rules 1 to
+12. No change gives a link a frequency at or below 1300 MHz that's outside the seven bands.
+13. A system that was saved before the rules for links can still be read and mended, and rules 1 to
     10 hold for it.
 
 ## Other rules

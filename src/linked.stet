@@ -104,6 +104,18 @@ pub spec fn Repeater.is_clear_of(self, link_hz: Int) -> Bool {
   link_hz != @output_hz and link_hz != @output_hz + @offset_hz
 }
 
+// This has README.md's numbers, and not those of src/bands.stet, so that a slip there is noticed.
+pub spec fn is_in_a_link_band(hz: Int) -> Bool {
+  28_000_000 <= hz <= 29_700_000
+    or 50_000_000 <= hz <= 54_000_000
+    or 144_000_000 <= hz <= 148_000_000
+    or 222_000_000 <= hz <= 225_000_000
+    or 420_000_000 <= hz <= 450_000_000
+    or 902_000_000 <= hz <= 928_000_000
+    or 1_240_000_000 <= hz <= 1_300_000_000
+    or hz > 1_300_000_000
+}
+
 pub spec fn System.has_the_pair_of(self, other: Repeater) -> Bool {
   @repeater?.output_hz == other.output_hz and @repeater?.offset_hz == other.offset_hz
 }
@@ -156,5 +168,16 @@ pub proof fn a_valid_system_works_on_the_air(system: System) {
 
   claim if system.repeater is some(repeater) {
     every _, site in system.sites { site.input_hz != repeater.output_hz }
+  }
+}
+
+// A link isn't among the aircraft's channels, and one of up to 24 GHz that's typed in kHz or in MHz
+// doesn't pass for another.
+pub proof fn the_link_bands_catch_slips(hz: Hertz) {
+  require is_in_a_link_band(hz)
+
+  claim not (108_000_000 <= hz <= 137_000_000)
+  claim if hz <= 24_000_000_000 {
+    not is_in_a_link_band(hz / 1_000) and not is_in_a_link_band(hz / 1_000_000)
   }
 }

@@ -24,15 +24,17 @@ table Pair      | output_hz: Int | offset_hz: Int | band: Str | problem: Str {
   over_the_edge | 147_400_001    | 600_000        | "2m"      | "422 input_outside_band"
 }
 
-table Link     | hz: Int {
-  first        | 420_100_000
-  second       | 420_200_000
-  third        | 420_300_000
-  fourth       | 420_400_000
-  input_on_2m  | 146_340_000
-  old_output   | 444_100_000
-  old_input    | 449_100_000
-  typed_in_mhz | 420
+table Link     | hz: Int       | problem: Str {
+  first        | 420_100_000   | ""
+  second       | 420_200_000   | ""
+  third        | 420_300_000   | ""
+  fourth       | 420_400_000   | ""
+  microwave    | 5_800_000_000 | ""
+  input_on_2m  | 146_340_000   | ""
+  old_output   | 444_100_000   | ""
+  old_input    | 449_100_000   | ""
+  typed_in_mhz | 420           | "422 link_in_no_band"
+  above_70cm   | 450_000_001   | "422 link_in_no_band"
 }
 
 table Tone     | hz: Str | problem: Str {
@@ -74,6 +76,7 @@ fn System.problems(self, was: System?) -> List<Text> {
   var found: List<Text> = [@pair.problem, @tone.problem]
   for site in @sites {
     is_new_link = was?.sites.first_where(old_site => old_site.id == site.id)?.link != site.link
+    if is_new_link { found.push(site.link.problem) }
     if (is_new_link or was?.pair != @pair) and @is_on_the_pair(site) {
       found.push("409 link_on_repeater_pair")
     }

@@ -81,6 +81,14 @@ fn keep_rules(edit system: System, change: pure fn(edit System) fails Refusal | 
     system.is_free_of_jamming()
   }
 
+  // Rule 12: a link is outside the bands only if it hasn't changed.
+  claim if succeeds {
+    every id, site in system.sites {
+      linked.is_in_a_link_band(site.details.link_hz)
+        or (old system).has_link(id, site.details.link_hz)
+    }
+  }
+
   change(edit system)
 }
 
