@@ -9,10 +9,9 @@ SPEC.md is silent on these. Each says what the program does until the owner deci
   is an offset of 2 m.
 - **Which tone table is the standard one?** The 50 CTCSS tones from 67.0 to 254.1 Hz. Every system
   has a tone, and there are no digital codes.
-- **Must a frequency be one that a repeater or a link may really use?** No. A pair may be anywhere
-  in its band, even at 28.2 MHz, outside the repeaters' part of 10 m. A link may be anything from 1
-  Hz to 3 THz, so 420 typed for 420 MHz is saved, and links 1 Hz apart don't share a frequency. To
-  refuse those, the program needs the owner's segments and channel spacing.
+- **Must a pair be one that a repeater may really use?** No. It may be anywhere in its band, even at
+  28.2 MHz, outside the repeaters' part of 10 m. Links 1 Hz apart don't share a frequency. To refuse
+  those, the program needs the owner's segments and channel spacing.
 - **Does each system have its own trustee?** No. The service holds one club, and any of its trustees
   may change any system. Every member sees all of a system, including its link frequencies.
 - **Should the accounts that a trustee added end with that trustee?** They don't, and nothing

@@ -47,8 +47,8 @@ A list has up to 100 `items`, or `limit` of them. Pass its `next` as `after` to 
 that's sent again with the same `Idempotency-Key` header isn't done twice. A text has up to 100
 characters, a system up to 100 sites, and the club up to 200 systems.
 
-A malformed request gets 400. A pair or tone that isn't allowed gets 422, and a change that clashes
-with the other sites or a quota gets 409, each with an `error` and a `code`.
+A malformed request gets 400. A pair, tone or link that isn't allowed gets 422, and a change that
+clashes with the rest of its system or a quota gets 409, each with an `error` and a `code`.
 
 | Band | MHz | Offsets |
 |-|-|-|
@@ -61,13 +61,17 @@ with the other sites or a quota gets 409, each with an `error` and a `code`.
 | `23cm` | 1240 to 1300 | -12 MHz, -20 MHz |
 
 ## Links
+A link has to be inside one of those seven bands, edges included, or above 1300 MHz. It needn't be
+on its repeater's band. Any other gets 422 `link_in_no_band`.
+
 No link may be exactly on its own system's input or output, even if its site is disabled. A request
 that would put it there gets 409 `link_on_repeater_pair`. So a link can stand in the way of a new
 pair, and has to be moved first. The `error` then gives its site's id, or the lower id of two.
 
-A system that was saved earlier may have such links, and keeps them until a trustee mends them,
-which can be done one at a time. A link is judged only when its site is added or its `link_hz` gets
-a different value. The pair is compared with every link when the output or the offset does.
+A system that was saved earlier may have links that break these two rules. It keeps them until a
+trustee mends them, which can be done one at a time. A link is judged only when its site is added or
+its `link_hz` gets a different value. The pair is compared with every link when the output or the
+offset does.
 
 ## How sure it is
 **Proved.** If a system keeps these five rules, it still does after any change that a route makes:
@@ -81,6 +85,7 @@ So some enabled site always listens on the repeater's input with its tone, and n
 the repeater's output. These are proved too:
 - No change puts a link on its repeater's input or output, or either of those on a link. One that's
   there already can stay only while both it and the pair are unchanged.
+- No change gives a link a frequency at or below 1300 MHz that's outside the seven bands.
 - Apart from adding or removing a whole system, each edit that a route saves changes either the
   repeater or one site's own details, and never both. No route takes a system past 100 sites.
 - A site that a route adds or changes gets the search key of the county that it now has.

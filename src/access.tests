@@ -28,7 +28,8 @@ test "nobody outside the club can tell that a system was added, even someone who
 test "only a trustee can tell that an account was added" {
   set_time_limit(5m)
   two_worlds.run(with_server, worlds => {
-    _ = set_up_system([420_100_000])
+    // The outsiders copy this request, since they couldn't guess a link that's in a band.
+    _ = admin().post("{set_up_system([420_100_000])}/sites", site_json(420_200_000))
     outsiders = [enroll("mel", "member"), enroll("cora", "coordinator"), anonymous()]
     _ = worlds.secretly(
       owner: admin(),

@@ -39,3 +39,6 @@ pub fn band_of(hz: Int) -> Band? {
 
   Band.all.first_where(band => band.has(hz))
 }
+
+// A link may be in any of the bands, or among the microwave links above them.
+pub fn allows_a_link(hz: Int) -> Bool { band_of(hz) is not none or hz > 1_300 * mhz }

@@ -16,6 +16,7 @@ pub type Refusal =
   | offset_not_allowed
   | input_outside_band
   | tone_not_standard
+  | link_in_no_band
   | link_frequency_taken
   | link_on_repeater_pair
   | pair_on_link(site_id: Int)
@@ -29,7 +30,7 @@ pub fn new_system(repeater: Repeater, sites: [SiteDetails]) -> System {
       and tones.standard.has(repeater.tone_hz)
       and sites.size <= 100
       and sites.any(details => details.enabled)
-      and (every details in sites { repeater.is_clear_of(details.link_hz) })
+      and (every details in sites { repeater.may_have_link(details.link_hz) })
       and every i in 0..sites.size {
         every j in 0..i { sites[i].link_hz != sites[j].link_hz }
       })
@@ -61,7 +62,7 @@ pub fn new_system(repeater: Repeater, sites: [SiteDetails]) -> System {
       every j in 0..i { sites[i].link_hz != sites[j].link_hz }
     }
 
-    invariant every i in 0..at { repeater.is_clear_of(sites[i].link_hz) }
+    invariant every i in 0..at { repeater.may_have_link(sites[i].link_hz) }
 
     add_site(edit system, details)
   }
@@ -101,7 +102,7 @@ pub fn add_site(edit system: System, details: SiteDetails) {
   claim succeeds
     == ((old system).repeater is some(repeater)
       and (old system).sites.size < 100
-      and repeater.is_clear_of(details.link_hz)
+      and repeater.may_have_link(details.link_hz)
       and every _, site in (old system).sites { site.details.link_hz != details.link_hz })
   claim if succeeds {
     system.sites.size == (old system).sites.size + 1
@@ -123,7 +124,7 @@ pub fn set_site(edit system: System, id: Int, details: SiteDetails) {
     == ((old system).repeater is some(repeater)
       and (old system).sites.has(id)
       and (details.enabled or has_another_enabled(old system, id))
-      and ((old system).has_link(id, details.link_hz) or repeater.is_clear_of(details.link_hz))
+      and ((old system).has_link(id, details.link_hz) or repeater.may_have_link(details.link_hz))
       and every other_id, other in (old system).sites {
         other_id == id or other.details.link_hz != details.link_hz
       })
@@ -191,6 +192,7 @@ fn check_repeater(repeater: Repeater) {
 // A link or a pair is checked only when it's new, so that a system which was saved before these
 // checks can be mended a link at a time.
 fn check_new_link(repeater: Repeater, link_hz: Int) {
+  if not bands.allows_a_link(link_hz) { fail Refusal.link_in_no_band }
   if is_on_pair(repeater, link_hz) { fail Refusal.link_on_repeater_pair }
 }
 

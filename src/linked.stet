@@ -116,6 +116,10 @@ pub spec fn is_in_a_link_band(hz: Int) -> Bool {
     or hz > 1_300_000_000
 }
 
+pub spec fn Repeater.may_have_link(self, link_hz: Int) -> Bool {
+  is_in_a_link_band(link_hz) and @is_clear_of(link_hz)
+}
+
 pub spec fn System.has_the_pair_of(self, other: Repeater) -> Bool {
   @repeater?.output_hz == other.output_hz and @repeater?.offset_hz == other.offset_hz
 }

@@ -118,6 +118,8 @@ fn error_for(refusal: Refusal) -> error.Error {
     :input_outside_band =>
       (422, "input_outside_band", "that offset would put the input outside the band")
     :tone_not_standard => (422, "tone_not_standard", "that tone isn't in the standard table")
+    :link_in_no_band =>
+      (422, "link_in_no_band", "a link has to be in a band that has repeaters, or above 1300 MHz")
     :link_frequency_taken =>
       (409, "link_frequency_taken", "another link in this system has that frequency")
     :link_on_repeater_pair =>
