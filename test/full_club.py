@@ -67,6 +67,16 @@ def edit(full):
     expect(204, "DELETE", f"{path}/sites/{full['sites'][0]['id']}")
     expect(201, "POST", f"{path}/sites", site(430_000_000))
 
+    # The last link of the 100 stands in a pair's way, until it moves.
+    last_id = json.loads(expect(200, "GET", path))["sites"][-1]["id"]
+    last = f"{path}/sites/{last_id}"
+    pair = {"output_hz": 435_000_000, "offset_hz": -5_000_000}
+    assert f"site {last_id} " in json.loads(expect(409, "PATCH", path, pair))["error"]
+    assert b"link_in_no_band" in expect(422, "PATCH", last, {"link_hz": 430})
+    expect(200, "PATCH", last, {"link_hz": 431_000_000})
+    expect(200, "PATCH", path, pair)
+    assert b"link_on_repeater_pair" in expect(409, "PATCH", last, {"link_hz": 430_000_000})
+
     # Every site is disabled at once, while the pair changes.
     ids = [each["id"] for each in json.loads(expect(200, "GET", path))["sites"]]
     with ThreadPoolExecutor(8) as pool:
