@@ -1,29 +1,7 @@
 # Notes
 
 ## Open questions
-SPEC.md is silent on these. Each says what the program does until the owner decides.
-- **Which offsets are allowed on each band?** The usual ones in the United States, from 10 m to
-  23 cm. A coordinating body that assigns odd splits needs them added to src/bands.stet, and to the
-  copies that check it in src/linked.stet and src/bands.tests.
-- **May the input fall outside the band?** No. 147.900 MHz with +600 kHz is refused, though +600 kHz
-  is an offset of 2 m.
-- **Which tone table is the standard one?** The 50 CTCSS tones from 67.0 to 254.1 Hz. Every system
-  has a tone, and there are no digital codes.
-- **Must a pair be one that a repeater may really use?** No. It may be anywhere in its band, even at
-  28.2 MHz, outside the repeaters' part of 10 m. Links 1 Hz apart don't share a frequency. To refuse
-  those, the program needs the owner's segments and channel spacing.
-- **Does each system have its own trustee?** No. The service holds one club, and any of its trustees
-  may change any system. Every member sees all of a system, including its link frequencies.
-- **Should the accounts that a trustee added end with that trustee?** They don't, and nothing
-  records who added one. A trustee sees each token that they issue, so one who leaves on bad terms
-  may still have another account's. Ending those accounts would also sign out the people who rightly
-  use them.
-- **Will anyone edit the tables by hand?** The program assumes that it's rare. Postgres lets through
-  the three kinds of mistake that end this page, and it could refuse most of them if it had its own
-  copy of the tone table, the band plan and the limits, with a migration for each change to those.
-- **Should the listing mark every text that has a digit?** It doesn't, so a spreadsheet may turn
-  May 5, Oct-1 or 1 PM into a date or a time. Marking those would also show W7ABC as 'W7ABC. Excel
-  also rounds a link of 100 GHz or more. An Excel workbook in place of CSV would avoid both.
+None.
 
 ## Rules that must always hold
 1. Every site listens on the repeater's output plus its offset, exactly, in hertz.
@@ -43,17 +21,31 @@ SPEC.md is silent on these. Each says what the program does until the owner deci
     10 hold for it.
 
 ## Other rules
+- The band plan is README.md's table, which has the usual offsets in the United States, and no odd
+  splits. A pair may be anywhere in its band, even at 28.2 MHz, but 147.900 MHz with +600 kHz is
+  refused, since its input is outside.
+- The standard table is the 50 CTCSS tones from 67.0 to 254.1 Hz. Every system has a tone, and there
+  are no digital codes.
+- Two frequencies are the same only if they're equal, so a link may be 1 Hz from another, or from
+  the pair.
+- Systems aren't compared with each other. They may share a name, a pair or a link frequency, and
+  one's link may be on another's pair.
+- The service holds one club, and any trustee may change any system. Every member sees all of a
+  system, including its link frequencies.
+- An account outlives the trustee who added it, and nothing records who that was.
 - A read that began before its account was removed may still be answered. A write gets 401, or else
   the removal waits for it.
 - A disabled site still follows the shared settings, keeps its link frequency from other sites, and
   counts in a search by county.
-- Links in different systems may share a frequency, and so may two systems' pairs and names.
 - Two sites trade link frequencies by way of a spare one, since each request changes one site.
 - A county matches by its whole name, ignoring case, spaces at either end, and whether an accent
   was typed apart from its letter.
 - A system's or a site's text can't be blank. An account's name can be, if it isn't empty.
 - In the listing, a text that a spreadsheet would run, or would take for a number or a date in
-  figures, begins with ', as =1+1, 007 and 3-4 do.
+  figures, begins with ', as =1+1, 007 and 3-4 do. No other text is marked, so a spreadsheet may
+  turn May 5, Oct-1 or 1 PM into a date or a time. Excel also rounds a link of 100 GHz or more.
+- Editing the tables by hand isn't supported. Postgres refuses only the mistakes that README.md
+  lists, and the lines below say what comes of some others.
 - Whoever edits a county by hand has to set its `county_key` too. If Postgres lets a stale key
   through, searches go by the old county until that site or its repeater is next changed.
 - A system that was given an unlisted tone or pair by hand refuses every change that doesn't mend or

@@ -109,8 +109,7 @@ a county in printable ASCII from its search key. It doesn't know the band plan, 
 limits on a text or a frequency, or the key of any other county, such as Doña Ana.
 
 **Only tested.**
-- The 50 tones, against a second listing. Neither they nor the band plan came from the coordinating
-  body, so compare them with its own.
+- The 50 tones, against a second listing.
 - Reading requests, merging a PATCH, replies, searches and the listing, which are compared with a
   plain list of systems on generated requests.
 - Which status and code a refusal gets, and which site it names.
