@@ -9,9 +9,14 @@ Build it with `stet build`, which writes tmp/main. It needs Postgres 14 or later
 tables. ADMIN_TOKEN, of at least 16 bytes, signs in as a trustee.
 
     export ADMIN_TOKEN=$(openssl rand -hex 16)
-    DATABASE_URL=postgres://localhost/repeaters tmp/main &
+    STET_MEMORY=512M DATABASE_URL=postgres://localhost/repeaters tmp/main &
 
 It listens on 127.0.0.1:8080, unless you set HOST or PORT. Set HOSTS to the names that it's called by.
+
+**Limit its memory** with STET_MEMORY, as above. Otherwise it may use all of the machine's or the
+container's. Each listing stays in memory until its client has read it, and 60 unread ones have held
+2.5 GB. With 512M, the largest listing still downloads, and those that don't fit get 503 while the
+other routes keep working. In a container, set it to two thirds of the container's limit.
 
     api() { curl -s -H "Authorization: Bearer $ADMIN_TOKEN" "127.0.0.1:8080$@"; }
 
@@ -46,6 +51,10 @@ The roles are `member`, `coordinator` and `trustee`, and each may do all that th
 A list has up to 100 `items`, or `limit` of them. Pass its `next` as `after` to get more. A write
 that's sent again with the same `Idempotency-Key` header isn't done twice. A text has up to 100
 characters, a system up to 100 sites, and the club up to 200 systems.
+
+**After you remove a trustee, go through `GET /accounts`.** The accounts that they added still work,
+and they saw each one's token. Remove any that you don't know, and replace any whose token they may
+have kept. If they knew ADMIN_TOKEN, restart the server with a new one.
 
 A malformed request gets 400. A pair, tone or link that isn't allowed gets 422, and a change that
 clashes with the rest of its system or a quota gets 409, each with an `error` and a `code`.
@@ -103,10 +112,11 @@ don't say that a route saves just one edit, that it picks the edit, the system o
 request names, or that a token has the right role. The proofs of the five rules say nothing of a
 system that was already broken by hand.
 
-**Checked at run time.** The five rules are tested again before each save. Postgres also refuses an
-edit by hand that puts a site out of step, shares a link frequency, leaves no site enabled, or parts
-a county in printable ASCII from its search key. It doesn't know the band plan, the tone table, the
-limits on a text or a frequency, or the key of any other county, such as Doña Ana.
+**Checked at run time.** The five rules are tested again before each save. Editing the tables by
+hand isn't supported, but Postgres refuses an edit that puts a site out of step, shares a link
+frequency, leaves no site enabled, or parts a county in printable ASCII from its search key. It
+doesn't know the band plan, the tone table, the rules under Links, the limits on a text or a
+frequency, or the key of any other county, such as Doña Ana.
 
 **Only tested.**
 - The 50 tones, against a second listing.
