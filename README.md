@@ -123,7 +123,7 @@ frequency, or the key of any other county, such as Doña Ana.
 - Reading requests, merging a PATCH, replies, searches and the listing, which are compared with a
   plain list of systems on generated requests.
 - Which status and code a refusal gets, and which site it names.
-- That a system which was saved before the rules for links is still shown, found, listed and removed.
+- That a system saved before the rules for links is still shown, found, listed and removed.
 - That the listing marks a text that a spreadsheet would run, or would take for a number or for a
   date in figures. A date or a time with letters, such as May 5, isn't marked.
 - Signing in, roles, and refusing to start without an ADMIN_TOKEN of 16 bytes.
