@@ -10,7 +10,9 @@ None.
 4. No two links in a system share a frequency.
 5. A system always has at least one enabled receiver site.
 6. A change is saved for the whole system or not at all, and alters nothing that it didn't name,
-   apart from the settings that the sites copy.
+   apart from the settings that the sites copy and the marks that rule 15 clears. Only a cutover, or
+   adding or removing a system, changes a site's own details along with the repeater's or another
+   site's.
 7. Only a trustee changes anything, and nobody outside the club sees anything.
 8. The key by which a search finds a site is made from the county that the site has now.
 9. A token is never stored or logged, and only a trustee sees the accounts.
@@ -19,6 +21,12 @@ None.
 12. No change gives a link a frequency at or below 1300 MHz that's outside the seven bands.
 13. A system that was saved before the rules for links can still be read and mended, and rules 1 to
     10 hold for it.
+14. A saved plan stays lawful, whatever changes afterwards, so only a site that isn't ready can hold
+    up its cutover. Its pair, tone and links keep rules 2 to 4, 11 and 12 among themselves, with no
+    allowance for an old link.
+15. A site is ready only for the pair, tone and link that it was marked for.
+16. No enabled site needs retuning.
+17. A plan changes nothing on the air until its cutover, which enables and disables no site.
 
 ## Other rules
 - The band plan is README.md's table, which has the usual offsets in the United States, and no odd
@@ -37,7 +45,15 @@ None.
   the removal waits for it.
 - A disabled site still follows the shared settings, keeps its link frequency from other sites, and
   counts in a search by county.
-- Two sites trade link frequencies by way of a spare one, since each request changes one site.
+- Two sites trade link frequencies by a plan, or by way of a spare one.
+- A site that a plan lists keeps that planned link when its link on the air moves, even if the two
+  were equal. The reply doesn't say which sites were listed.
+- A plan whose pair is on a planned link is refused with the lowest such site's id in its `error`.
+- A plan may be the same as what's on the air. Its cutover then only clears `needs_retuning` for the
+  ready sites, and removes the plan.
+- A PATCH of the system's pair or tone, or of a site's link, doesn't set `needs_retuning`.
+- The plan's routes give 404 `no_such_system` for a system that isn't there. A mark without `ready`
+  gets 400.
 - A county matches by its whole name, ignoring case, spaces at either end, and whether an accent
   was typed apart from its letter.
 - A system's or a site's text can't be blank. An account's name can be, if it isn't empty.
