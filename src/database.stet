@@ -89,5 +89,14 @@ pub Migrations is db.Schema {
           county collate "C" !~ '^[ -~]*$' or county_key = lower(btrim(county) collate "C"))
         """,
     ),
+
+    db.step(
+      "add_needs_retuning",
+      """
+        alter table site
+          add column needs_retuning boolean not null default false,
+          add constraint is_tuned_or_disabled check (not needs_retuning or not enabled)
+        """,
+    ),
   ]
 }

@@ -28,6 +28,7 @@ test "the database refuses an edit by hand that would put the sites out of step"
     expect not saves_by_hand("update site set tone_hz = 67.0 where id = 2")
     expect not saves_by_hand("update site set link_hz = 420100000 where id = 2")
     expect not saves_by_hand("update site set enabled = false")
+    expect not saves_by_hand("update site set needs_retuning = true where id = 2")
     expect not saves_by_hand("delete from site")
     expect admin().get(path).body == before
 

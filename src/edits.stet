@@ -21,6 +21,7 @@ pub type Refusal =
   | link_on_repeater_pair
   | pair_on_link(site_id: Int)
   | no_enabled_site
+  | enabled_but_not_tuned
   | too_many_sites
 
 // Makes a system with its first sites.
@@ -30,6 +31,7 @@ pub fn new_system(repeater: Repeater, sites: [SiteDetails]) -> System {
       and tones.standard.has(repeater.tone_hz)
       and sites.size <= 100
       and sites.any(details => details.enabled)
+      and (every details in sites { details.is_tuned_or_disabled() })
       and (every details in sites { repeater.may_have_link(details.link_hz) })
       and every i in 0..sites.size {
         every j in 0..i { sites[i].link_hz != sites[j].link_hz }
@@ -63,6 +65,7 @@ pub fn new_system(repeater: Repeater, sites: [SiteDetails]) -> System {
     }
 
     invariant every i in 0..at { repeater.may_have_link(sites[i].link_hz) }
+    invariant every i in 0..at { sites[i].is_tuned_or_disabled() }
 
     add_site(edit system, details)
   }
@@ -102,6 +105,7 @@ pub fn add_site(edit system: System, details: SiteDetails) {
   claim succeeds
     == ((old system).repeater is some(repeater)
       and (old system).sites.size < 100
+      and details.is_tuned_or_disabled()
       and repeater.may_have_link(details.link_hz)
       and every _, site in (old system).sites { site.details.link_hz != details.link_hz })
   claim if succeeds {
@@ -114,6 +118,7 @@ pub fn add_site(edit system: System, details: SiteDetails) {
 
   repeater = repeater_of(system)
   if system.sites.size >= max_sites { fail Refusal.too_many_sites }
+  check_tuned(details)
   check_new_link(repeater, details.link_hz)
   check_link_is_free(system, details.link_hz, none)
   maps.add(edit system.sites, following(repeater, details))
@@ -124,6 +129,7 @@ pub fn set_site(edit system: System, id: Int, details: SiteDetails) {
     == ((old system).repeater is some(repeater)
       and (old system).sites.has(id)
       and (details.enabled or has_another_enabled(old system, id))
+      and details.is_tuned_or_disabled()
       and ((old system).has_link(id, details.link_hz) or repeater.may_have_link(details.link_hz))
       and every other_id, other in (old system).sites {
         other_id == id or other.details.link_hz != details.link_hz
@@ -134,6 +140,7 @@ pub fn set_site(edit system: System, id: Int, details: SiteDetails) {
 
   repeater = repeater_of(system)
   was = details_of(system, id)
+  check_tuned(details)
   if details.link_hz != was.link_hz { check_new_link(repeater, details.link_hz) }
   check_link_is_free(system, details.link_hz, id)
   system.sites[id] = following(repeater, details)
@@ -215,4 +222,8 @@ fn check_link_is_free(system: System, link_hz: Int, own_id: Int?) {
 
 fn check_enabled(system: System) {
   if not system.sites.any((_, site) => site.details.enabled) { fail Refusal.no_enabled_site }
+}
+
+fn check_tuned(details: SiteDetails) {
+  if details.enabled and details.needs_retuning { fail Refusal.enabled_but_not_tuned }
 }

@@ -23,6 +23,7 @@ pub data SiteDetails is Json, Row {
   link_path: Label,
   link_hz: Hertz,
   enabled: Bool = true,
+  needs_retuning: Bool = false,
 }
 
 pub data Site is Row {
@@ -51,6 +52,7 @@ pub fn System.is_valid(self) -> Bool {
     and @follows_the_band_plan()
     and @links_are_apart()
     and @has_an_enabled_site()
+    and @enabled_sites_are_tuned()
 }
 
 pub fn System.sites_share_the_input(self) -> Bool {
@@ -89,6 +91,12 @@ pub fn System.links_are_apart(self) -> Bool {
 pub fn System.has_an_enabled_site(self) -> Bool {
   @repeater is none or any _, site in @sites { site.details.enabled }
 }
+
+pub fn System.enabled_sites_are_tuned(self) -> Bool {
+  every _, site in @sites { site.details.is_tuned_or_disabled() }
+}
+
+pub fn SiteDetails.is_tuned_or_disabled(self) -> Bool { not @needs_retuning or not @enabled }
 
 // Searches rest on this. It isn't part of `is_valid`, since a key that an edit by hand has left
 // stale shouldn't stop a trustee from changing the other sites.

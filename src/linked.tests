@@ -41,5 +41,7 @@ test "a pair has to follow the band plan" {
 
 expect not is_valid_after(system => system.sites[2].details.link_hz = 420_100_000)
 expect not is_valid_after(system => system.sites[1].details.enabled = false)
+expect not is_valid_after(system => system.sites[1].details.needs_retuning = true)
+expect is_valid_after(system => system.sites[2].details.needs_retuning = true)
 expect not is_valid_after(system => system.sites.clear())
 expect not is_valid_after(system => system.repeater = none)

@@ -16,21 +16,22 @@ pub fn add_routes(edit router: http.Router<Text>) {
 data Entry is Row { system_id: Int, system_name: Text, output_hz: Int, id: Int, site: Site }
 
 // Each column's heading, and what a spreadsheet has to be kept from doing to its cells.
-table Column | format: csv.ColumnFormat {
-  system_id  | :general
-  system     | :words
-  band       | :general
-  output_hz  | :general
-  offset_hz  | :general
-  input_hz   | :general
-  tone_hz    | :general
-  site_id    | :general
-  location   | :words
-  county     | :words
-  antenna    | :words
-  link_path  | :words
-  link_hz    | :general
-  enabled    | :general
+table Column     | format: csv.ColumnFormat {
+  system_id      | :general
+  system         | :words
+  band           | :general
+  output_hz      | :general
+  offset_hz      | :general
+  input_hz       | :general
+  tone_hz        | :general
+  site_id        | :general
+  location       | :words
+  county         | :words
+  antenna        | :words
+  link_path      | :words
+  link_hz        | :general
+  enabled        | :general
+  needs_retuning | :general
 }
 
 fn Entry.cell(self, column: Column) -> Text {
@@ -48,8 +49,13 @@ fn Entry.cell(self, column: Column) -> Text {
     :antenna => @site.details.antenna
     :link_path => @site.details.link_path
     :link_hz => "{@site.details.link_hz}"
-    :enabled => if @site.details.enabled { "yes" } else { "no" }
+    :enabled => yes_or_no(@site.details.enabled)
+    :needs_retuning => yes_or_no(@site.details.needs_retuning)
   }
+}
+
+fn yes_or_no(is_so: Bool) -> Text {
+  if is_so { "yes" } else { "no" }
 }
 
 // The rows come from one snapshot, so a system that's being changed is listed all old or all new.

@@ -43,7 +43,11 @@ test "only a trustee changes a system, and a stranger sees nothing" {
 fn set_up_people(name: Str) -> Customer {
   (trustee, coordinator) = (enroll("{name} t", "trustee"), enroll("{name} c", "coordinator"))
   member = enroll("{name} m", "member")
-  sites = [site_json(420_100_000, enabled: false), site_json(420_200_000), site_json(420_300_000)]
+  sites = [
+    site_json(420_100_000, enabled: false, needs_retuning: true),
+    site_json(420_200_000),
+    site_json(420_300_000),
+  ]
   id = trustee.post("/systems", system_json(sites, name)).int_at("id")
   _ = trustee.patch("/systems/{id}", `{"output_hz":146820000}`)
   Customer {

@@ -50,8 +50,15 @@ table County | typed: Str | searched: Str {
   pierce     | "Pierce"   | "pierce"
 }
 
-data NewSite { county: County, link: Link, enabled: Bool }
+data NewSite { county: County, link: Link, enabled: Bool, needs_retuning: Bool = false }
 type NewSites = List<NewSite> where it.size <= 3
+
+data SitePatch {
+  county: County? = none,
+  link: Link? = none,
+  enabled: Bool? = none,
+  needs_retuning: Bool? = none,
+}
 
 // Each Pick chooses among the systems or the sites that there are by then.
 type Action =
@@ -59,14 +66,14 @@ type Action =
   | change_system(Pick, Pair?, Tone?)
   | remove_system(Pick)
   | add_site(Pick, NewSite)
-  | change_site(Pick, Pick, County?, Link?, Bool?)
+  | change_site(Pick, Pick, SitePatch)
   | remove_site(Pick, Pick)
   | crash
 
 type Actions = List<Action> where it.size <= 16
 
 // A site has no settings of its own here, so it can't be out of step.
-data Site { id: Int, county: County, link: Link, enabled: Bool }
+data Site { id: Int, county: County, link: Link, enabled: Bool, needs_retuning: Bool = false }
 data System { id: Int, pair: Pair, tone: Tone, sites: List<Site> }
 
 // ## The rules
@@ -77,6 +84,7 @@ fn System.problems(self, was: System?) -> List<Text> {
   for site in @sites {
     is_new_link = was?.sites.first_where(old_site => old_site.id == site.id)?.link != site.link
     if is_new_link { found.push(site.link.problem) }
+    if site.enabled and site.needs_retuning { found.push("409 site_not_ready") }
     if (is_new_link or was?.pair != @pair) and @is_on_the_pair(site) {
       found.push("409 link_on_repeater_pair")
     }
@@ -116,14 +124,14 @@ fn Tone.member(self) -> Text { "\"tone_hz\":{@hz}" }
 fn County.member(self) -> Text { "\"county\":{json.quote(@typed)}" }
 
 fn NewSite.with_id(self, id: Int) -> Site {
-  Site { id, county: @county, link: @link, enabled: @enabled }
+  Site { id, county: @county, link: @link, enabled: @enabled, needs_retuning: @needs_retuning }
 }
 
 fn Site.details(self) -> Text {
   `"location":"Hill",`
     + @county.member()
     + `,"antenna":"Whip","link_path":"Yagi",`
-    + "{@link.member()},\"enabled\":{@enabled}"
+    + "{@link.member()},\"enabled\":{@enabled},\"needs_retuning\":{@needs_retuning}"
 }
 
 fn System.input_hz(self) -> Int { @pair.output_hz + @pair.offset_hz }
@@ -146,11 +154,15 @@ fn System.json(self) -> Text {
   object([@members(), "\"sites\":[{@sites.map(site => @site_json(site)).join(",")}]"])
 }
 
+fn yes_or_no(is_so: Bool) -> Str {
+  if is_so { "yes" } else { "no" }
+}
+
 fn System.listing_rows(self) -> List<Text> {
   settings = "{@pair.band}|{@pair.output_hz}|{@pair.offset_hz}|{@input_hz()}|{@tone.hz}"
   @sites.map(site => {
-    enabled = if site.enabled { "yes" } else { "no" }
-    "{@id}|W7ABC|{settings}|{site.id}|Hill|{site.county.typed}|Whip|Yagi|{site.link.hz}|{enabled}"
+    "{@id}|W7ABC|{settings}|{site.id}|Hill|{site.county.typed}|Whip|Yagi|{site.link.hz}|"
+      + "{yes_or_no(site.enabled)}|{yes_or_no(site.needs_retuning)}"
   })
 }
 
@@ -215,20 +227,22 @@ fn add_site(edit system: System, new: NewSite) {
   system.sites.push(site)
 }
 
-fn change_site(edit system: System, at: Int, county: County?, link: Link?, enabled: Bool?) {
+fn change_site(edit system: System, at: Int, patch: SitePatch) {
   was = system.sites[at]
   var wanted = copy system
   wanted.sites[at] = Site {
     id: was.id,
-    county: county else was.county,
-    link: link else was.link,
-    enabled: enabled else was.enabled,
+    county: patch.county else was.county,
+    link: patch.link else was.link,
+    enabled: patch.enabled else was.enabled,
+    needs_retuning: patch.needs_retuning else was.needs_retuning,
   }
 
   members = [
-    county?.member(),
-    link?.member(),
-    enabled.map(is_on => "\"enabled\":{is_on}"),
+    patch.county?.member(),
+    patch.link?.member(),
+    patch.enabled.map(is_on => "\"enabled\":{is_on}"),
+    patch.needs_retuning.map(is_so => "\"needs_retuning\":{is_so}"),
   ].filter_map(member => member)
 
   reply = admin().patch("/systems/{system.id}/sites/{was.id}", object(members))
@@ -256,9 +270,9 @@ fn act(edit club: List<System>, action: Action) {
       expect admin().delete("/systems/{removed.id}").status() == 204
     }
     :add_site(pick, new) => add_site(edit club[pick % club.size], new)
-    :change_site(pick, site_pick, county, link, enabled) => {
+    :change_site(pick, site_pick, patch) => {
       edit system = club[pick % club.size]
-      change_site(edit system, site_pick % system.sites.size, county, link, enabled)
+      change_site(edit system, site_pick % system.sites.size, patch)
     }
     :remove_site(pick, site_pick) => {
       edit system = club[pick % club.size]
@@ -315,8 +329,10 @@ test "the server agrees with the list on each kind of action" {
     :remove_site(1, 0),
     :add_site(1, new),
     :add_site(1, new),
-    :change_site(1, 0, some(:pierce), some(:fourth), false),
-    :change_site(1, 1, none, some(:fourth), none),
+    :change_site(1, 0, SitePatch { county: some(:pierce), link: some(:fourth), enabled: false }),
+    :change_site(1, 0, SitePatch { needs_retuning: true }),
+    :change_site(1, 0, SitePatch { enabled: true }),
+    :change_site(1, 1, SitePatch { link: some(:fourth) }),
     :change_system(1, some(:minus_on_2m), some(:lowest)),
     :change_system(2, some(:over_the_edge), none),
     :crash,
@@ -331,9 +347,9 @@ test "the server agrees with the list on each link, in an old system and in a ne
   play([
     :add_system(:minus_on_2m, :usual, [new]),
     :add_site(2, new),
-    :change_site(1, 1, none, link, none),
+    :change_site(1, 1, SitePatch { link }),
     :change_system(1, some(:old_pair), none),
-    :change_site(0, 0, some(:pierce), link, none),
+    :change_site(0, 0, SitePatch { county: some(:pierce), link }),
     :change_system(0, some(:old_reversed), none),
   ])
 }

@@ -45,15 +45,21 @@ pub fn enroll(name: Str, role: Str) -> TestClient {
   with_token(name, admin().post("/accounts", body).text_at("token"))
 }
 
-pub fn site_json(link_hz: Int, county: Str = "King", enabled: Bool = true) -> Text {
-  json.object()
+pub fn site_json(
+  link_hz: Int,
+  county: Str = "King",
+  enabled: Bool = true,
+  needs_retuning: Bool = false,
+) -> Text {
+  var site = json.object()
     .put("location", "Bald Hill")
     .put("county", county)
     .put("antenna", "Four dipoles")
     .put("link_path", "Yagi to the main site")
     .put("link_hz", link_hz)
     .put("enabled", enabled)
-    .finish()
+  if needs_retuning { site = site.put("needs_retuning", true) }
+  site.finish()
 }
 
 pub fn system_json(

@@ -1,7 +1,7 @@
 import json
 import keys
 import server/scenarios
-import ./scenes { admin, refusal, set_up_system, site_json, test_keys, with_server }
+import ./scenes { admin, refusal, set_up_system, site_json, system_json, test_keys, with_server }
 
 with scenarios
 with Keys, keys.KeyChecks = test_keys()
@@ -23,7 +23,8 @@ test "a new site copies the shared settings, and can't be given its own" {
     expect added.body
       == `{"id":2,`
         + details
-        + `,"enabled":true,"input_hz":147600000,"offset_hz":600000,"tone_hz":88.5}`
+        + `,"enabled":true,"needs_retuning":false,`
+        + `"input_hz":147600000,"offset_hz":600000,"tone_hz":88.5}`
     expect admin().get(path).json_at("sites.1") == added.body
   })
 }
@@ -64,6 +65,34 @@ test "a patch that leaves out `enabled` doesn't enable a site" {
     before = admin().patch("{path}/sites/2", `{"enabled":false}`).body
     after = admin().patch("{path}/sites/2", `{"antenna":"Whip"}`).body
     expect after == before.replace("Four dipoles", "Whip") and after.contains(`"enabled":false`)
+  })
+}
+
+test "a site that needs retuning can't be enabled, and an enabled one can't need it" {
+  with_server(() => {
+    path = set_up_system([420_100_000, 420_200_000])
+    site = "{path}/sites/2"
+    expect refusal(admin().patch(site, `{"needs_retuning":true}`)) == "409 site_not_ready"
+    expect admin().patch(site, `{"enabled":false,"needs_retuning":true}`).status() == 200
+    expect admin().patch(site, `{"antenna":"Whip"}`).json_at("needs_retuning") == "true"
+    expect admin().patch(path, `{"tone_hz":67.0}`).json_at("sites.1.needs_retuning") == "true"
+    expect refusal(admin().patch(site, `{"enabled":true}`)) == "409 site_not_ready"
+    expect admin().patch(site, `{"enabled":true,"needs_retuning":false}`).status() == 200
+  })
+}
+
+test "a new site may need retuning only if it's disabled" {
+  with_server(() => {
+    path = set_up_system([420_100_000])
+    enabled = site_json(420_200_000, needs_retuning: true)
+    disabled = site_json(420_200_000, enabled: false, needs_retuning: true)
+    expect refusal(admin().post("{path}/sites", enabled)) == "409 site_not_ready"
+    expect admin().post("{path}/sites", disabled).json_at("needs_retuning") == "true"
+
+    first = site_json(420_100_000)
+    expect refusal(admin().post("/systems", system_json([first, enabled]))) == "409 site_not_ready"
+    added = admin().post("/systems", system_json([first, disabled]))
+    expect added.json_at("sites.1.needs_retuning") == "true"
   })
 }
 

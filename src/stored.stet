@@ -89,6 +89,9 @@ fn keep_rules(edit system: System, change: pure fn(edit System) fails Refusal | 
     }
   }
 
+  // Rule 16.
+  claim if succeeds and (old system).is_valid() { system.enabled_sites_are_tuned() }
+
   change(edit system)
 }
 
@@ -127,6 +130,7 @@ fn error_for(refusal: Refusal) -> error.Error {
     :pair_on_link(site_id) =>
       (409, "link_on_repeater_pair", "the link of site {site_id} is on that pair, so move it first")
     :no_enabled_site => (409, "no_enabled_site", "a system needs at least one enabled site")
+    :enabled_but_not_tuned => (409, "site_not_ready", "a site that needs retuning can't be enabled")
     :too_many_sites => (409, "too_many_sites", "a system may have at most {edits.max_sites} sites")
   }
 

@@ -28,6 +28,7 @@ pub data SiteView is Json {
   link_path: Text,
   link_hz: Int,
   enabled: Bool,
+  needs_retuning: Bool,
   input_hz: Int,
   offset_hz: Int,
   tone_hz: Tone,
@@ -62,6 +63,7 @@ pub fn of_site(id: Int, site: Site) -> SiteView {
     link_path: site.details.link_path,
     link_hz: site.details.link_hz,
     enabled: site.details.enabled,
+    needs_retuning: site.details.needs_retuning,
     input_hz: site.input_hz,
     offset_hz: site.offset_hz,
     tone_hz: site.tone_hz,
