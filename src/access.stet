@@ -88,6 +88,10 @@ pub Sites is row_ids.Table {
   fn column() -> row_ids.Column { Sites.whole().ids_in("id") }
 }
 
+pub type Plans {}
+Plans is tables.Shared { name = "plan" }
+
 pub fn repeaters(_: Member) -> sql.Rows<Repeaters> { Repeaters.rows().read_only() }
 pub fn repeaters_for_trustee(_: Trustee) -> sql.Rows<Repeaters> { Repeaters.rows().read_only() }
 pub fn sites(_: Member) -> sql.Rows<Sites> { Sites.rows().read_only() }
+pub fn plans(_: Member) -> sql.Rows<Plans> { Plans.rows().read_only() }

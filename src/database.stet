@@ -98,5 +98,18 @@ pub Migrations is db.Schema {
           add constraint is_tuned_or_disabled check (not needs_retuning or not enabled)
         """,
     ),
+
+    // An older build would change links with no regard for a plan, so it mustn't start.
+    db.step(
+      "create_plan",
+      """
+        create table plan (
+          repeater_id bigint primary key references repeater,
+          output_hz bigint not null,
+          offset_hz bigint not null,
+          tone_hz numeric(4, 1) not null)
+        """,
+    ).block_rollback(),
+    db.step("add_listed_link", "alter table site add column listed_link_hz bigint"),
   ]
 }

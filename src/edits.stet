@@ -2,8 +2,8 @@
 // that's refused may leave its System partly changed, since that's never saved.
 
 import maps
-import ./bands
-import ./linked { Repeater, Site, SiteDetails, System }
+import ./bands { Hertz }
+import ./linked { Plan, Repeater, Site, SiteDetails, SitePlan, System }
 import ./tones
 
 // A quota, since each change loads the whole system. The claims give README.md's number instead.
@@ -12,6 +12,7 @@ pub const max_sites = 100
 pub type Refusal =
   | no_such_system
   | no_such_site
+  | no_plan
   | output_in_no_band
   | offset_not_allowed
   | input_outside_band
@@ -93,11 +94,11 @@ pub fn set_repeater(edit system: System, repeater: Repeater) {
   was = repeater_of(system)
   check_repeater(repeater)
   if repeater.output_hz != was.output_hz or repeater.offset_hz != was.offset_hz {
-    check_new_pair(system, repeater)
+    check_new_pair(system, repeater, site => site.details.link_hz)
   }
 
   system.repeater = repeater
-  for _, edit site in system.sites { site = following(repeater, site.details) }
+  for _, edit site in system.sites { site = following(repeater, site.details, site.plan) }
 }
 
 // The new site copies the shared settings from the repeater.
@@ -121,7 +122,7 @@ pub fn add_site(edit system: System, details: SiteDetails) {
   check_tuned(details)
   check_new_link(repeater, details.link_hz)
   check_link_is_free(system, details.link_hz, none)
-  maps.add(edit system.sites, following(repeater, details))
+  maps.add(edit system.sites, following(repeater, details, SitePlan {}))
 }
 
 pub fn set_site(edit system: System, id: Int, details: SiteDetails) {
@@ -143,7 +144,7 @@ pub fn set_site(edit system: System, id: Int, details: SiteDetails) {
   check_tuned(details)
   if details.link_hz != was.link_hz { check_new_link(repeater, details.link_hz) }
   check_link_is_free(system, details.link_hz, id)
-  system.sites[id] = following(repeater, details)
+  system.sites[id] = following(repeater, details, system.sites[id].plan)
   check_enabled(system)
 }
 
@@ -158,6 +159,21 @@ pub fn remove_site(edit system: System, id: Int) {
   _ = details_of(system, id)
   _ = system.sites.swap_remove(id)
   check_enabled(system)
+}
+
+// Replaces any earlier plan. `links` has the planned links that are listed, by their sites' ids.
+pub fn set_plan(edit system: System, plan: Plan, links: Map<Int, Hertz>) {
+  repeater = repeater_of(system)
+  if links.any((id, _) => not system.sites.has(id)) { fail Refusal.no_such_site }
+  for id, edit site in system.sites { site.plan.listed_link_hz = links.get(id) }
+  system.plan = plan
+  check_plan(system, repeater.after(plan))
+}
+
+pub fn drop_plan(edit system: System) {
+  _ = plan_of(system)
+  system.plan = none
+  for _, edit site in system.sites { site.plan = SitePlan {} }
 }
 
 spec fn has_another_enabled(system: System, id: Int) -> Bool {
@@ -177,13 +193,19 @@ pub fn details_of(system: System, id: Int) -> SiteDetails {
 
 pub fn repeater_of(system: System) -> Repeater { system.repeater else fail Refusal.no_such_system }
 
-fn following(repeater: Repeater, details: SiteDetails) -> Site {
+fn plan_of(system: System) -> Plan {
+  _ = repeater_of(system)
+  system.plan else fail Refusal.no_plan
+}
+
+fn following(repeater: Repeater, details: SiteDetails, plan: SitePlan) -> Site {
   Site {
     details,
     county_key: linked.county_key(details.county),
     input_hz: repeater.input_hz(),
     offset_hz: repeater.offset_hz,
     tone_hz: repeater.tone_hz,
+    plan,
   }
 }
 
@@ -203,9 +225,8 @@ fn check_new_link(repeater: Repeater, link_hz: Int) {
   if is_on_pair(repeater, link_hz) { fail Refusal.link_on_repeater_pair }
 }
 
-fn check_new_pair(system: System, repeater: Repeater) {
-  in_the_way =
-    system.sites.keys().filter(id => is_on_pair(repeater, system.sites[id].details.link_hz))
+fn check_new_pair(system: System, repeater: Repeater, link_of: pure fn(Site) -> Int) {
+  in_the_way = system.sites.keys().filter(id => is_on_pair(repeater, link_of(system.sites[id])))
   if in_the_way.min() is some(site_id) { fail Refusal.pair_on_link(site_id) }
 }
 
@@ -226,4 +247,20 @@ fn check_enabled(system: System) {
 
 fn check_tuned(details: SiteDetails) {
   if details.enabled and details.needs_retuning { fail Refusal.enabled_but_not_tuned }
+}
+
+// Judges all of a plan, with no allowance for an old link. `planned` is the repeater after it.
+fn check_plan(system: System, planned: Repeater) {
+  check_repeater(planned)
+  check_new_pair(system, planned, site => site.planned_link_hz())
+  for id, site in system.sites {
+    if not bands.allows_a_link(site.planned_link_hz()) { fail Refusal.link_in_no_band }
+    if is_planned_for_another(system, site.planned_link_hz(), id) {
+      fail Refusal.link_frequency_taken
+    }
+  }
+}
+
+fn is_planned_for_another(system: System, link_hz: Int, own_id: Int?) -> Bool {
+  system.sites.any((id, site) => id != own_id and site.planned_link_hz() == link_hz)
 }

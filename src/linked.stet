@@ -34,15 +34,34 @@ pub data Site is Row {
   input_hz: Int,
   offset_hz: Offset,
   tone_hz: Tone,
+
+  plan: SitePlan = SitePlan {},
 }
+
+// The pair and the tone that a system will have after its cutover.
+pub data Plan is Json, Row { output_hz: Hertz, offset_hz: Offset, tone_hz: Tone }
+
+// A site's part in its system's plan. It's kept with the site, so that it goes when the site does.
+pub data SitePlan is Row { listed_link_hz: Hertz? = none }
 
 // Two spellings of a county have one key if they differ only in case, or in spaces at either end.
 pub fn county_key(county: Str) -> Text { unicode.name_key(county) }
 
 // A system that doesn't exist has no repeater and no sites. The sites' keys are their ids.
-pub data System { repeater: Repeater? = none, sites: Map<Int, Site> = Map() }
+pub data System { repeater: Repeater? = none, sites: Map<Int, Site> = Map(), plan: Plan? = none }
 
 pub fn Repeater.input_hz(self) -> Int { @output_hz + @offset_hz }
+
+pub fn Repeater.after(self, plan: Plan) -> Repeater {
+  Repeater {
+    name: @name,
+    output_hz: plan.output_hz,
+    offset_hz: plan.offset_hz,
+    tone_hz: plan.tone_hz,
+  }
+}
+
+pub fn Site.planned_link_hz(self) -> Hertz { @plan.listed_link_hz else @details.link_hz }
 
 // ## The rules
 

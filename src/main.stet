@@ -11,6 +11,7 @@ import ./access { Role }
 import ./accounts
 import ./database
 import ./listing
+import ./plans
 import ./search
 import ./sites
 import ./stored
@@ -33,6 +34,7 @@ fn add_routes(edit router: http.Router<Text>) {
   accounts.add_routes(edit router)
   systems.add_routes(edit router)
   sites.add_routes(edit router)
+  plans.add_routes(edit router)
   search.add_routes(edit router)
   listing.add_routes(edit router)
   router.health("/healthz", () => true)

@@ -5,7 +5,9 @@ import server/access_test { Customer }
 import server/request_search
 import server/scenarios { anonymous, wait }
 import server/test_db
-import ./scenes { admin, enroll, set_up_system, site_json, system_json, test_keys, with_server }
+import ./scenes {
+  admin, enroll, plan_json, set_up_system, site_json, system_json, test_keys, with_server,
+}
 
 with scenarios
 with Keys, keys.KeyChecks = test_keys()
@@ -22,6 +24,8 @@ test "only a trustee changes a system, and a stranger sees nothing" {
       ("POST", "{path}/sites", site_json(420_300_000)),
       ("PATCH", "{path}/sites/1", `{"enabled":false}`),
       ("DELETE", "{path}/sites/2", ""),
+      ("PUT", "{path}/plan", plan_json([])),
+      ("DELETE", "{path}/plan", ""),
       ("DELETE", path, ""),
     ]
 
@@ -36,7 +40,7 @@ test "only a trustee changes a system, and a stranger sees nothing" {
 
     expect admin().get(path).body == before
     expect writes.map(((method, target, body)) => tru.call(method, target, body).status())
-      == [201, 200, 201, 200, 204, 204]
+      == [201, 200, 201, 200, 204, 200, 204, 204]
   })
 }
 
@@ -48,8 +52,14 @@ fn set_up_people(name: Str) -> Customer {
     site_json(420_200_000),
     site_json(420_300_000),
   ]
-  id = trustee.post("/systems", system_json(sites, name)).int_at("id")
+  added = trustee.post("/systems", system_json(sites, name))
+  (id, site_id) = (added.int_at("id"), added.int_at("sites.1.id"))
   _ = trustee.patch("/systems/{id}", `{"output_hz":146820000}`)
+  _ = trustee.post(
+    "/systems/{id}/sites",
+    site_json(420_500_000, enabled: false, needs_retuning: true),
+  )
+  _ = trustee.put("/systems/{id}/plan", plan_json([(site_id, 420_400_000)]))
   Customer {
     people: [trustee, coordinator, member],
     refused: [

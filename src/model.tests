@@ -151,7 +151,11 @@ fn System.members(self) -> Text {
 }
 
 fn System.json(self) -> Text {
-  object([@members(), "\"sites\":[{@sites.map(site => @site_json(site)).join(",")}]"])
+  object([
+    @members(),
+    "\"sites\":[{@sites.map(site => @site_json(site)).join(",")}]",
+    `"plan":null`,
+  ])
 }
 
 fn yes_or_no(is_so: Bool) -> Str {

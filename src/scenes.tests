@@ -74,6 +74,20 @@ pub fn system_json(
     + "\"tone_hz\":{tone_hz},\"sites\":[{sites.join(",")}]\}"
 }
 
+// Each of `links` is a site's id and its planned link. If there are none, the field is left out.
+pub fn plan_json(
+  links: [(Int, Int)],
+  output_hz: Int = 442_200_000,
+  offset_hz: Int = 5_000_000,
+  tone_hz: Str = "67.0",
+) -> Text {
+  settings = "\"output_hz\":{output_hz},\"offset_hz\":{offset_hz},\"tone_hz\":{tone_hz}"
+  if links.is_empty() { return "\{{settings}\}" }
+
+  listed = links.map(((id, link_hz)) => "\{\"site_id\":{id},\"link_hz\":{link_hz}\}")
+  "\{{settings},\"links\":[{listed.join(",")}]\}"
+}
+
 // Adds a system with a site for each link, and returns its path.
 pub fn set_up_system(links_hz: [Int]) -> Text {
   body = system_json(links_hz.map(link_hz => site_json(link_hz)))

@@ -7,7 +7,7 @@ import server/db_group
 import server/row
 import ./access { Member, Trustee }
 import ./edits { Refusal }
-import ./linked { Repeater, Site, System }
+import ./linked { Plan, Repeater, Site, System }
 
 // Locks the system, calls `change` on it, and saves the difference. Returns the system as it's now
 // stored. A system that doesn't exist is given as an empty one, so this also creates and deletes.
@@ -37,6 +37,7 @@ pub fn update(
 fn tables_of(edit system: System, edit tables: db_group.Tables) {
   tables.row("repeater (id)", edit system.repeater)
   tables.rows("site (repeater_id, id)", edit system.sites)
+  tables.row("plan (repeater_id)", edit system.plan)
 }
 
 // These claims are proved for each change that the program passes, so a new route that could break
@@ -114,6 +115,7 @@ fn error_for(refusal: Refusal) -> error.Error {
   (status, code, reason): (u16, error.Sentence, error.Sentence) = match refusal {
     :no_such_system => (404, "no_such_system", "there's no such system")
     :no_such_site => (404, "no_such_site", "this system has no such site")
+    :no_plan => (404, "no_plan", "this system has no plan")
     :output_in_no_band =>
       (422, "output_in_no_band", "the output isn't in a band that has repeaters")
     :offset_not_allowed =>
@@ -158,5 +160,6 @@ pub fn load(member: Member, edit tx: Tx, id: Int) -> System {
     else fail error_for(:no_such_system)
   rows =
     tx.all<SiteRow>("select * from {access.sites(member)} where repeater_id = {id} order by id")
-  System { repeater, sites: Map.of(rows, found => (found.id, copy found.site)) }
+  plan = tx.one<Plan>("select * from {access.plans(member)} where repeater_id = {id}")
+  System { repeater, sites: Map.of(rows, found => (found.id, copy found.site)), plan }
 }

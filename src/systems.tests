@@ -18,7 +18,8 @@ test "a new system is saved with its sites, and a member can read it after a res
         + `"offset_hz":-600000,"input_hz":146340000,"tone_hz":100.0,"sites":[{"id":1,`
         + `"location":"Bald Hill","county":"King","antenna":"Four dipoles",`
         + `"link_path":"Yagi to the main site","link_hz":420100000,"enabled":true,`
-        + `"needs_retuning":false,"input_hz":146340000,"offset_hz":-600000,"tone_hz":100.0}]}`
+        + `"needs_retuning":false,"input_hz":146340000,"offset_hz":-600000,"tone_hz":100.0}],`
+        + `"plan":null}`
 
     kill()
     start([])

@@ -5,10 +5,11 @@ import json { Json }
 import server/row_ids { Id }
 import ./access { Repeaters, Sites }
 import ./bands
-import ./linked { Repeater, Site, SiteDetails, System }
+import ./linked { Plan, Repeater, Site, SiteDetails, System }
 import ./tones { Tone }
 
-pub data SystemView is Json { repeater: Flat<RepeaterView>, sites: List<SiteView> }
+pub data SystemView { repeater: Flat<RepeaterView>, sites: List<SiteView>, plan: PlanView? }
+pub SystemView is Json { writes_null = true }
 
 pub data RepeaterView is Json {
   id: Id<Repeaters>,
@@ -34,11 +35,25 @@ pub data SiteView is Json {
   tone_hz: Tone,
 }
 
+pub data PlanView is Json {
+  band: Text?,
+  output_hz: Int,
+  offset_hz: Int,
+  input_hz: Int,
+  tone_hz: Tone,
+  sites: List<PlannedSiteView>,
+}
+
+pub PlanView is row_ids.Searchable { skip band }
+
+pub data PlannedSiteView is Json { site_id: Id<Sites>, link_hz: Int }
+
 pub fn of_system(id: Int, system: System) -> SystemView {
   repeater = system.repeater else panic("only a system that exists is shown")
   SystemView {
     repeater: Flat(of_repeater(id, repeater)),
     sites: system.sites.map((site_id, site) => of_site(site_id, site)),
+    plan: system.plan.map(plan => of_plan(repeater.after(plan), system.sites)),
   }
 }
 
@@ -67,5 +82,19 @@ pub fn of_site(id: Int, site: Site) -> SiteView {
     input_hz: site.input_hz,
     offset_hz: site.offset_hz,
     tone_hz: site.tone_hz,
+  }
+}
+
+fn of_plan(planned: Repeater, sites: Map<Int, Site>) -> PlanView {
+  PlanView {
+    band: bands.band_of(planned.output_hz)?.label,
+    output_hz: planned.output_hz,
+    offset_hz: planned.offset_hz,
+    input_hz: planned.input_hz(),
+    tone_hz: planned.tone_hz,
+    sites: sites.map((id, site) => PlannedSiteView {
+      site_id: Id<Sites>(id),
+      link_hz: site.planned_link_hz(),
+    }),
   }
 }

@@ -1,0 +1,36 @@
+// The routes that plan a system's new pair.
+import format { Flat }
+import json { Json }
+import server/db { Tx }
+import server/http
+import server/verbs { Verbs }
+import ./access { Trustee }
+import ./bands { Hertz }
+import ./edits
+import ./linked { Plan }
+import ./stored
+import ./views { SystemView }
+
+pub fn add_routes(edit router: http.Router<Text>) {
+  router.change("PUT /systems/:id/plan", set_plan)
+  router.change("DELETE /systems/:id/plan", drop_plan)
+}
+
+data NewPlan is Json { plan: Flat<Plan>, links: ListedLinks = [] }
+data ListedLink is Json { site_id: Int, link_hz: Hertz }
+
+type ListedLinks = List<ListedLink>
+  where Set.of(it.map(link => link.site_id)).size == it.size, "can't list a site twice"
+
+fn set_plan(trustee: Trustee, edit tx: Tx, id: Int, new: NewPlan) -> SystemView {
+  links = Map.of(new.links, link => (link.site_id, link.link_hz))
+  saved = stored.update(trustee, edit tx, id, system => {
+    edits.set_plan(edit system, new.plan.value, links)
+  })
+
+  views.of_system(id, saved)
+}
+
+fn drop_plan(trustee: Trustee, edit tx: Tx, id: Int) {
+  _ = stored.update(trustee, edit tx, id, system => edits.drop_plan(edit system))
+}

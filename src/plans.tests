@@ -1,0 +1,164 @@
+// Tests of plans, from the first PUT to the cutover.
+import keys
+import server/scenarios { Reply, kill, start }
+import server/test_db
+import ./scenes {
+  admin, enroll, plan_json, refusal, set_up_system, site_json, system_json, test_keys,
+  with_old_system, with_server,
+}
+
+with scenarios
+with Keys, keys.KeyChecks = test_keys()
+
+const a = 1
+const b = 2
+const c = 3
+
+// System 1 sends on 444.1 MHz and listens on 449.1 MHz. Sites A and B are enabled, and C isn't.
+fn with_three_sites(scene: fn()) {
+  with_server(() => {
+    sites = [site_json(420_100_000), site_json(447_200_000), site_json(420_300_000, enabled: false)]
+    body = system_json(sites, output_hz: 444_100_000, offset_hz: 5_000_000)
+    expect admin().post("/systems", body).status() == 201
+    scene()
+  })
+}
+
+// Its input is 447.2 MHz, so B's link has to make way.
+fn plan_p() -> Text { plan_json([(b, 420_200_000)]) }
+
+fn put_plan(body: Str) -> Reply { admin().put("/systems/1/plan", body) }
+fn shown() -> Reply { admin().get("/systems/1") }
+
+// Returns one field of each item in a list of the system's, with spaces between them.
+fn column(list: Str, field: Str) -> Text {
+  reply = shown()
+  List.filled_by(reply.int_at("{list}.size"), at => reply.json_at("{list}.{at}.{field}")).join(" ")
+}
+
+fn planned_links() -> Text { column("plan.sites", "link_hz") }
+
+fn change_site(site_id: Int, patch: Str) -> Reply {
+  admin().patch("/systems/1/sites/{site_id}", patch)
+}
+
+fn move_link(site_id: Int, link_hz: Int) -> Reply {
+  change_site(site_id, "\{\"link_hz\":{link_hz}\}")
+}
+
+// ## The plan
+
+test "a plan is shown to members, outlasts a restart, and changes nothing on the air" {
+  with_three_sites(() => {
+    before = shown()
+    expect before.json_at("plan") == "null"
+
+    saved = put_plan(plan_p())
+    expect saved.status() == 200
+    plan = `{"band":"70cm","output_hz":442200000,"offset_hz":5000000,"input_hz":447200000,`
+      + `"tone_hz":67.0,"sites":[{"site_id":1,"link_hz":420100000},`
+      + `{"site_id":2,"link_hz":420200000},{"site_id":3,"link_hz":420300000}]}`
+    expect saved.body == before.body.replace(`"plan":null`, "\"plan\":{plan}")
+
+    kill()
+    start([])
+    expect enroll("mel", "member").get("/systems/1").body == saved.body
+  })
+}
+
+test "a plan that breaks a rule is refused, and leaves any earlier plan as it was" {
+  has_a_plan = each(false, true)
+  with_three_sites(() => {
+    if has_a_plan { expect put_plan(plan_p()).status() == 200 }
+    before = shown().body
+    only_b = [(b, 420_200_000)]
+    for (body, expected) in [
+      (plan_json([]), "409 link_on_repeater_pair"),
+      (plan_json([(b, 442_200_000)]), "409 link_on_repeater_pair"),
+      (plan_json([(b, 420_100_000)]), "409 link_frequency_taken"),
+      (plan_json([(b, 420_300_000)]), "409 link_frequency_taken"),
+      (plan_json([(b, 420_200_000), (c, 420_200_000)]), "409 link_frequency_taken"),
+      (plan_json([(b, 420)]), "422 link_in_no_band"),
+      (plan_json(only_b, tone_hz: "100.1"), "422 tone_not_standard"),
+      (plan_json(only_b, output_hz: 162_550_000), "422 output_in_no_band"),
+      (plan_json(only_b, offset_hz: 600_000), "422 offset_not_allowed"),
+      (plan_json(only_b, output_hz: 445_000_001), "422 input_outside_band"),
+      (plan_json([(b, 420_200_000), (4, 420_400_000)]), "404 no_such_site"),
+    ] {
+      expect refusal(put_plan(body)) == expected
+    }
+
+    for body in [
+      plan_json([(b, 420_200_000), (b, 420_200_000)]),
+      plan_json([(b, 420_200_000), (a, 420_400_000), (b, 420_500_000)]),
+      plan_json([(b, 0)]),
+      plan_json(only_b, output_hz: Int.max_value()),
+      plan_p().replace(`"tone_hz":67.0,`, ""),
+      plan_p().replace(`"tone_hz"`, `"name":"W7XYZ","tone_hz"`),
+      plan_p().replace(`,"link_hz":420200000`, ""),
+    ] {
+      expect put_plan(body).status() == 400
+    }
+
+    expect shown().body == before
+  })
+}
+
+test "a plan is only reached through its own system, and lists only that system's sites" {
+  with_three_sites(() => {
+    other_path = set_up_system([420_100_000])
+    other = admin().get(other_path).body
+    expect refusal(put_plan(plan_json([(b, 420_200_000), (4, 420_400_000)]))) == "404 no_such_site"
+    expect put_plan(plan_p()).status() == 200
+    expect admin().get(other_path).body == other
+    expect refusal(admin().delete("{other_path}/plan")) == "404 no_plan"
+    expect refusal(admin().put("/systems/9/plan", plan_json([]))) == "404 no_such_system"
+    expect refusal(admin().delete("/systems/9/plan")) == "404 no_such_system"
+  })
+}
+
+test "an unlisted site's planned link follows its link, and a listed site's doesn't" {
+  with_three_sites(() => {
+    expect put_plan(plan_json([(b, 420_200_000), (c, 420_300_000)])).status() == 200
+    for id in [a, b, c] { expect move_link(id, 430_000_000 + id).status() == 200 }
+    expect planned_links() == "430000001 420200000 420300000"
+
+    // A new plan forgets what the last one listed.
+    expect put_plan(plan_json([(a, 420_100_000)])).status() == 200
+    expect planned_links() == "420100000 430000002 430000003"
+  })
+}
+
+test "a PATCH of the system leaves its plan alone, and may land on a planned link" {
+  with_three_sites(() => {
+    plan = put_plan(plan_p()).json_at("plan")
+    patch = `{"name":"W7XYZ","output_hz":420200000,"tone_hz":103.5}`
+    expect admin().patch("/systems/1", patch).json_at("plan") == plan
+  })
+}
+
+test "a plan is dropped once, or goes with its system" {
+  with_three_sites(() => {
+    before = shown().body
+    expect put_plan(plan_p()).status() == 200
+    expect admin().delete("/systems/1/plan").status() == 204
+    expect shown().body == before
+    expect refusal(admin().delete("/systems/1/plan")) == "404 no_plan"
+
+    expect put_plan(plan_p()).status() == 200
+    expect admin().delete("/systems/1").status() == 204
+    expect test_db.rows("select repeater_id from plan").is_empty()
+  })
+}
+
+test "an old link gets no allowance in a plan, even if the pair and the link stay as they are" {
+  with_old_system(() => {
+    mended = [1, 2, 3].map(id => (id, 420_000_000 + id * 100_000))
+    expect refusal(put_plan(plan_json(mended[..2], 444_100_000))) == "422 link_in_no_band"
+
+    in_the_way = put_plan(plan_json(mended[2..], 444_100_000))
+    expect refusal(in_the_way) == "409 link_on_repeater_pair"
+    expect in_the_way.text_at("error").contains("site 1 ")
+    expect put_plan(plan_json(mended, 444_100_000)).status() == 200
+  })
+}
