@@ -21,6 +21,7 @@ pub type Refusal =
   | link_frequency_taken
   | link_on_repeater_pair
   | pair_on_link(site_id: Int)
+  | clashes_with_plan
   | no_enabled_site
   | enabled_but_not_tuned
   | too_many_sites
@@ -122,6 +123,7 @@ pub fn add_site(edit system: System, details: SiteDetails) {
   check_tuned(details)
   check_new_link(repeater, details.link_hz)
   check_link_is_free(system, details.link_hz, none)
+  check_link_suits_plan(system, details.link_hz, none)
   maps.add(edit system.sites, following(repeater, details, SitePlan {}))
 }
 
@@ -140,12 +142,17 @@ pub fn set_site(edit system: System, id: Int, details: SiteDetails) {
   claim changes_only(old system, system, id)
 
   repeater = repeater_of(system)
-  was = details_of(system, id)
+  was = site_of(system, id)
   check_tuned(details)
-  if details.link_hz != was.link_hz { check_new_link(repeater, details.link_hz) }
+  if details.link_hz != was.details.link_hz { check_new_link(repeater, details.link_hz) }
   check_link_is_free(system, details.link_hz, id)
-  system.sites[id] = following(repeater, details, system.sites[id].plan)
+  system.sites[id] = following(repeater, details, was.plan)
   check_enabled(system)
+
+  // This comes last, since only a change that's otherwise lawful clashes with the plan.
+  if system.sites[id].planned_link_hz() != was.planned_link_hz() {
+    check_link_suits_plan(system, details.link_hz, id)
+  }
 }
 
 pub fn remove_site(edit system: System, id: Int) {
@@ -156,7 +163,7 @@ pub fn remove_site(edit system: System, id: Int) {
   claim if succeeds { not system.sites.has(id) }
   claim changes_only(old system, system, id)
 
-  _ = details_of(system, id)
+  _ = site_of(system, id)
   _ = system.sites.swap_remove(id)
   check_enabled(system)
 }
@@ -186,9 +193,9 @@ spec fn changes_only(before: System, after: System, id: Int) -> Bool {
   }
 }
 
-pub fn details_of(system: System, id: Int) -> SiteDetails {
+pub fn site_of(system: System, id: Int) -> Site {
   _ = repeater_of(system)
-  system.sites.get(id)?.details else fail Refusal.no_such_site
+  system.sites.get(id) else fail Refusal.no_such_site
 }
 
 pub fn repeater_of(system: System) -> Repeater { system.repeater else fail Refusal.no_such_system }
@@ -258,6 +265,14 @@ fn check_plan(system: System, planned: Repeater) {
     if is_planned_for_another(system, site.planned_link_hz(), id) {
       fail Refusal.link_frequency_taken
     }
+  }
+}
+
+fn check_link_suits_plan(system: System, link_hz: Int, own_id: Int?) {
+  plan = system.plan else return
+  if is_on_pair(repeater_of(system).after(plan), link_hz)
+      or is_planned_for_another(system, link_hz, own_id) {
+    fail Refusal.clashes_with_plan
   }
 }
 

@@ -72,6 +72,7 @@ pub fn System.is_valid(self) -> Bool {
     and @links_are_apart()
     and @has_an_enabled_site()
     and @enabled_sites_are_tuned()
+    and @plan_is_lawful()
 }
 
 pub fn System.sites_share_the_input(self) -> Bool {
@@ -117,6 +118,21 @@ pub fn System.enabled_sites_are_tuned(self) -> Bool {
 
 pub fn SiteDetails.is_tuned_or_disabled(self) -> Bool { not @needs_retuning or not @enabled }
 
+// A plan is judged by itself, and not against what's on the air.
+pub fn System.plan_is_lawful(self) -> Bool {
+  plan = @plan else return true
+  repeater = @repeater else return false
+  planned = repeater.after(plan)
+  planned.follows_the_band_plan()
+    and tones.standard.has(plan.tone_hz)
+    and (every _, site in @sites { planned.may_have_link(site.planned_link_hz()) })
+    and every id, site in @sites {
+      every other_id, other in @sites {
+        id == other_id or site.planned_link_hz() != other.planned_link_hz()
+      }
+    }
+}
+
 // Searches rest on this. It isn't part of `is_valid`, since a key that an edit by hand has left
 // stale shouldn't stop a trustee from changing the other sites.
 pub spec fn Site.has_its_county_key(self) -> Bool {
@@ -124,15 +140,16 @@ pub spec fn Site.has_its_county_key(self) -> Bool {
 }
 
 // ## The rules for a link's frequency
-// These judge a change, and aren't part of `is_valid`. A system that was saved before them may
-// break them, and `is_valid` would then refuse every change that didn't mend all its links at once.
+// These judge a change or a plan, and `is_valid` doesn't ask them of the links on the air. A system
+// that was saved before them may break them, and `is_valid` would then refuse every change that
+// didn't mend all its links at once.
 
-pub spec fn Repeater.is_clear_of(self, link_hz: Int) -> Bool {
+pub fn Repeater.is_clear_of(self, link_hz: Int) -> Bool {
   link_hz != @output_hz and link_hz != @output_hz + @offset_hz
 }
 
 // This has README.md's numbers, and not those of src/bands.stet, so that a slip there is noticed.
-pub spec fn is_in_a_link_band(hz: Int) -> Bool {
+pub fn is_in_a_link_band(hz: Int) -> Bool {
   28_000_000 <= hz <= 29_700_000
     or 50_000_000 <= hz <= 54_000_000
     or 144_000_000 <= hz <= 148_000_000
@@ -143,7 +160,7 @@ pub spec fn is_in_a_link_band(hz: Int) -> Bool {
     or hz > 1_300_000_000
 }
 
-pub spec fn Repeater.may_have_link(self, link_hz: Int) -> Bool {
+pub fn Repeater.may_have_link(self, link_hz: Int) -> Bool {
   is_in_a_link_band(link_hz) and @is_clear_of(link_hz)
 }
 

@@ -45,3 +45,23 @@ expect not is_valid_after(system => system.sites[1].details.needs_retuning = tru
 expect is_valid_after(system => system.sites[2].details.needs_retuning = true)
 expect not is_valid_after(system => system.sites.clear())
 expect not is_valid_after(system => system.repeater = none)
+
+fn is_valid_with_a_plan(damage: fn(edit System)) -> Bool {
+  is_valid_after(system => {
+    system.plan = Plan { output_hz: 442_200_000, offset_hz: 5_000_000, tone_hz: 67.0 }
+    damage(edit system)
+  })
+}
+
+test "a plan has to be lawful, whether a link is listed or follows the one on the air" {
+  expect is_valid_with_a_plan(system => system.sites[2].plan.listed_link_hz = 146_940_000)
+  for link_hz in [420, 420_100_000, 442_200_000, 447_200_000] {
+    expect not is_valid_with_a_plan(system => system.sites[2].plan.listed_link_hz = link_hz)
+    expect not is_valid_with_a_plan(system => system.sites[2].details.link_hz = link_hz)
+  }
+
+  plan = Plan { output_hz: 442_200_000, offset_hz: 5_000_000, tone_hz: 67.0 }
+  expect not is_valid_after(system => system.plan = Plan { ..plan, offset_hz: 600_000 })
+  expect not is_valid_after(system => system.plan = Plan { ..plan, tone_hz: 100.1 })
+  expect not System { plan }.is_valid()
+}

@@ -60,6 +60,7 @@ fn set_up_people(name: Str) -> Customer {
     site_json(420_500_000, enabled: false, needs_retuning: true),
   )
   _ = trustee.put("/systems/{id}/plan", plan_json([(site_id, 420_400_000)]))
+  _ = trustee.patch("/systems/{id}/sites/{site_id}", `{"link_hz":420600000}`)
   Customer {
     people: [trustee, coordinator, member],
     refused: [
@@ -124,6 +125,19 @@ test "when a new pair and a link ask for one frequency at once, one gets it" {
       0 => admin().patch(path, `{"output_hz":146820000}`).status()
       1 => admin().post("{path}/sites", site_json(146_220_000)).status()
       else => admin().patch("{path}/sites/1", `{"link_hz":146820000}`).status()
+    })
+
+    expect statuses == [200, 409, 409] or statuses == [409, 201, 200]
+  })
+}
+
+test "when a plan and a link ask for one frequency at once, one gets it" {
+  with_server(() => {
+    path = set_up_system([420_100_000])
+    statuses = at_once(3, at => match at {
+      0 => admin().put("{path}/plan", plan_json([])).status()
+      1 => admin().post("{path}/sites", site_json(442_200_000)).status()
+      else => admin().patch("{path}/sites/1", `{"link_hz":447200000}`).status()
     })
 
     expect statuses == [200, 409, 409] or statuses == [409, 201, 200]

@@ -38,6 +38,8 @@ fn column(list: Str, field: Str) -> Text {
 
 fn planned_links() -> Text { column("plan.sites", "link_hz") }
 
+fn add_link(link_hz: Int) -> Reply { admin().post("/systems/1/sites", site_json(link_hz)) }
+
 fn change_site(site_id: Int, patch: Str) -> Reply {
   admin().patch("/systems/1/sites/{site_id}", patch)
 }
@@ -160,5 +162,52 @@ test "an old link gets no allowance in a plan, even if the pair and the link sta
     expect refusal(in_the_way) == "409 link_on_repeater_pair"
     expect in_the_way.text_at("error").contains("site 1 ")
     expect put_plan(plan_json(mended, 444_100_000)).status() == 200
+  })
+}
+
+// ## Links that change while there's a plan
+
+test "a link can't be added or moved where it would make the plan unlawful" {
+  with_three_sites(() => {
+    before = put_plan(plan_p()).body
+    for link_hz in [442_200_000, 420_200_000] {
+      for reply in [add_link(link_hz), move_link(a, link_hz), move_link(c, link_hz)] {
+        expect refusal(reply) == "409 clashes_with_plan"
+      }
+    }
+
+    expect shown().body == before
+    expect move_link(b, 442_200_000).status() == 200
+    expect planned_links() == "420100000 420200000 420300000"
+    expect refusal(add_link(447_200_000)) == "409 clashes_with_plan"
+
+    expect admin().delete("/systems/1/sites/{b}").status() == 204
+    expect add_link(420_200_000).status() == 201
+    expect column("plan.sites", "site_id") == "1 3 4"
+    expect planned_links() == "420100000 420300000 420200000"
+  })
+}
+
+test "a change that's unlawful on the air gets its own code, even if it also clashes" {
+  with_three_sites(() => {
+    expect put_plan(plan_p()).status() == 200
+    expect refusal(add_link(447_200_000)) == "409 link_frequency_taken"
+    expect refusal(move_link(a, 420_300_000)) == "409 link_frequency_taken"
+    expect refusal(change_site(a, `{"link_hz":420200000,"needs_retuning":true}`))
+      == "409 site_not_ready"
+
+    expect change_site(b, `{"enabled":false}`).status() == 200
+    expect refusal(change_site(a, `{"link_hz":420200000,"enabled":false}`)) == "409 no_enabled_site"
+
+    expect put_plan(plan_json([(b, 444_100_000)])).status() == 200
+    expect refusal(move_link(a, 444_100_000)) == "409 link_on_repeater_pair"
+  })
+}
+
+test "a dropped plan keeps no link from a frequency" {
+  with_three_sites(() => {
+    expect put_plan(plan_p()).status() == 200
+    expect admin().delete("/systems/1/plan").status() == 204
+    expect add_link(442_200_000).status() == 201 and move_link(a, 420_200_000).status() == 200
   })
 }

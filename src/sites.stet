@@ -29,7 +29,7 @@ fn change_site(
   patch: Patch<SiteDetails>,
 ) -> SiteView {
   saved = stored.update(trustee, edit tx, id, system => {
-    edits.set_site(edit system, site_id, patch.applied_to(edits.details_of(system, site_id)))
+    edits.set_site(edit system, site_id, patch.applied_to(edits.site_of(system, site_id).details))
   })
 
   views.of_site(site_id, saved.sites[site_id])

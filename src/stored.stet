@@ -131,6 +131,8 @@ fn error_for(refusal: Refusal) -> error.Error {
       (409, "link_on_repeater_pair", "a link can't be on its repeater's input or output")
     :pair_on_link(site_id) =>
       (409, "link_on_repeater_pair", "the link of site {site_id} is on that pair, so move it first")
+    :clashes_with_plan =>
+      (409, "clashes_with_plan", "the plan has that frequency for its pair or another link")
     :no_enabled_site => (409, "no_enabled_site", "a system needs at least one enabled site")
     :enabled_but_not_tuned => (409, "site_not_ready", "a site that needs retuning can't be enabled")
     :too_many_sites => (409, "too_many_sites", "a system may have at most {edits.max_sites} sites")
