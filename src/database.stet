@@ -111,5 +111,6 @@ pub Migrations is db.Schema {
         """,
     ).block_rollback(),
     db.step("add_listed_link", "alter table site add column listed_link_hz bigint"),
+    db.step("add_ready", "alter table site add column ready boolean not null default false"),
   ]
 }

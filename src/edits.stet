@@ -152,6 +152,7 @@ pub fn set_site(edit system: System, id: Int, details: SiteDetails) {
   // This comes last, since only a change that's otherwise lawful clashes with the plan.
   if system.sites[id].planned_link_hz() != was.planned_link_hz() {
     check_link_suits_plan(system, details.link_hz, id)
+    system.sites[id].plan.ready = false
   }
 }
 
@@ -172,7 +173,12 @@ pub fn remove_site(edit system: System, id: Int) {
 pub fn set_plan(edit system: System, plan: Plan, links: Map<Int, Hertz>) {
   repeater = repeater_of(system)
   if links.any((id, _) => not system.sites.has(id)) { fail Refusal.no_such_site }
-  for id, edit site in system.sites { site.plan.listed_link_hz = links.get(id) }
+  for id, edit site in system.sites {
+    was_link_hz = site.planned_link_hz()
+    site.plan.listed_link_hz = links.get(id)
+    if system.plan != plan or site.planned_link_hz() != was_link_hz { site.plan.ready = false }
+  }
+
   system.plan = plan
   check_plan(system, repeater.after(plan))
 }
@@ -181,6 +187,12 @@ pub fn drop_plan(edit system: System) {
   _ = plan_of(system)
   system.plan = none
   for _, edit site in system.sites { site.plan = SitePlan {} }
+}
+
+pub fn mark_site(edit system: System, id: Int, ready: Bool) {
+  _ = plan_of(system)
+  _ = site_of(system, id)
+  system.sites[id].plan.ready = ready
 }
 
 spec fn has_another_enabled(system: System, id: Int) -> Bool {

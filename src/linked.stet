@@ -42,7 +42,7 @@ pub data Site is Row {
 pub data Plan is Json, Row { output_hz: Hertz, offset_hz: Offset, tone_hz: Tone }
 
 // A site's part in its system's plan. It's kept with the site, so that it goes when the site does.
-pub data SitePlan is Row { listed_link_hz: Hertz? = none }
+pub data SitePlan is Row { listed_link_hz: Hertz? = none, ready: Bool = false }
 
 // Two spellings of a county have one key if they differ only in case, or in spaces at either end.
 pub fn county_key(county: Str) -> Text { unicode.name_key(county) }

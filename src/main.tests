@@ -25,6 +25,7 @@ test "only a trustee changes a system, and a stranger sees nothing" {
       ("PATCH", "{path}/sites/1", `{"enabled":false}`),
       ("DELETE", "{path}/sites/2", ""),
       ("PUT", "{path}/plan", plan_json([])),
+      ("PATCH", "{path}/plan/sites/1", `{"ready":true}`),
       ("DELETE", "{path}/plan", ""),
       ("DELETE", path, ""),
     ]
@@ -40,7 +41,7 @@ test "only a trustee changes a system, and a stranger sees nothing" {
 
     expect admin().get(path).body == before
     expect writes.map(((method, target, body)) => tru.call(method, target, body).status())
-      == [201, 200, 201, 200, 204, 200, 204, 204]
+      == [201, 200, 201, 200, 204, 200, 200, 204, 204]
   })
 }
 
@@ -54,13 +55,14 @@ fn set_up_people(name: Str) -> Customer {
   ]
   added = trustee.post("/systems", system_json(sites, name))
   (id, site_id) = (added.int_at("id"), added.int_at("sites.1.id"))
-  _ = trustee.patch("/systems/{id}", `{"output_hz":146820000}`)
+  _ = trustee.patch("/systems/{id}", `{"output_hz":146820000,"tone_hz":103.5}`)
   _ = trustee.post(
     "/systems/{id}/sites",
     site_json(420_500_000, enabled: false, needs_retuning: true),
   )
   _ = trustee.put("/systems/{id}/plan", plan_json([(site_id, 420_400_000)]))
   _ = trustee.patch("/systems/{id}/sites/{site_id}", `{"link_hz":420600000}`)
+  _ = trustee.patch("/systems/{id}/plan/sites/{site_id}", `{"ready":true}`)
   Customer {
     people: [trustee, coordinator, member],
     refused: [

@@ -14,6 +14,7 @@ import ./views { SystemView }
 pub fn add_routes(edit router: http.Router<Text>) {
   router.change("PUT /systems/:id/plan", set_plan)
   router.change("DELETE /systems/:id/plan", drop_plan)
+  router.change("PATCH /systems/:id/plan/sites/:site_id", mark_site)
 }
 
 data NewPlan is Json { plan: Flat<Plan>, links: ListedLinks = [] }
@@ -33,4 +34,14 @@ fn set_plan(trustee: Trustee, edit tx: Tx, id: Int, new: NewPlan) -> SystemView 
 
 fn drop_plan(trustee: Trustee, edit tx: Tx, id: Int) {
   _ = stored.update(trustee, edit tx, id, system => edits.drop_plan(edit system))
+}
+
+data Mark is Json { ready: Bool }
+
+fn mark_site(trustee: Trustee, edit tx: Tx, id: Int, site_id: Int, mark: Mark) -> SystemView {
+  saved = stored.update(trustee, edit tx, id, system => {
+    edits.mark_site(edit system, site_id, mark.ready)
+  })
+
+  views.of_system(id, saved)
 }

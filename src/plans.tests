@@ -37,6 +37,7 @@ fn column(list: Str, field: Str) -> Text {
 }
 
 fn planned_links() -> Text { column("plan.sites", "link_hz") }
+fn marks() -> Text { column("plan.sites", "ready") }
 
 fn add_link(link_hz: Int) -> Reply { admin().post("/systems/1/sites", site_json(link_hz)) }
 
@@ -46,6 +47,15 @@ fn change_site(site_id: Int, patch: Str) -> Reply {
 
 fn move_link(site_id: Int, link_hz: Int) -> Reply {
   change_site(site_id, "\{\"link_hz\":{link_hz}\}")
+}
+
+fn mark(site_id: Int, ready: Bool = true) -> Reply {
+  admin().patch("/systems/1/plan/sites/{site_id}", "\{\"ready\":{ready}\}")
+}
+
+fn plan_and_mark(body: Str, site_ids: [Int]) {
+  expect put_plan(body).status() == 200
+  for id in site_ids { expect mark(id).status() == 200 }
 }
 
 // ## The plan
@@ -58,8 +68,9 @@ test "a plan is shown to members, outlasts a restart, and changes nothing on the
     saved = put_plan(plan_p())
     expect saved.status() == 200
     plan = `{"band":"70cm","output_hz":442200000,"offset_hz":5000000,"input_hz":447200000,`
-      + `"tone_hz":67.0,"sites":[{"site_id":1,"link_hz":420100000},`
-      + `{"site_id":2,"link_hz":420200000},{"site_id":3,"link_hz":420300000}]}`
+      + `"tone_hz":67.0,"sites":[{"site_id":1,"link_hz":420100000,"ready":false},`
+      + `{"site_id":2,"link_hz":420200000,"ready":false},`
+      + `{"site_id":3,"link_hz":420300000,"ready":false}]}`
     expect saved.body == before.body.replace(`"plan":null`, "\"plan\":{plan}")
 
     kill()
@@ -185,6 +196,7 @@ test "a link can't be added or moved where it would make the plan unlawful" {
     expect add_link(420_200_000).status() == 201
     expect column("plan.sites", "site_id") == "1 3 4"
     expect planned_links() == "420100000 420300000 420200000"
+    expect marks() == "false false false"
   })
 }
 
@@ -209,5 +221,80 @@ test "a dropped plan keeps no link from a frequency" {
     expect put_plan(plan_p()).status() == 200
     expect admin().delete("/systems/1/plan").status() == 204
     expect add_link(442_200_000).status() == 201 and move_link(a, 420_200_000).status() == 200
+  })
+}
+
+// ## Ready sites
+
+test "a site is marked and unmarked by itself, and only while there's a plan" {
+  with_three_sites(() => {
+    _ = set_up_system([420_100_000])
+    expect refusal(mark(a)) == "404 no_plan"
+    before = put_plan(plan_p()).body
+    expect mark(b).body == shown().body and marks() == "false true false"
+    expect mark(b).status() == 200 and marks() == "false true false"
+    expect mark(b, ready: false).body == before
+
+    expect refusal(mark(4)) == "404 no_such_site"
+    expect refusal(admin().patch("/systems/9/plan/sites/1", `{"ready":true}`))
+      == "404 no_such_system"
+    for body in [`{}`, `{"ready":null}`, `{"ready":"yes"}`, `{"ready":true,"link_hz":420400000}`] {
+      expect admin().patch("/systems/1/plan/sites/1", body).status() == 400
+    }
+
+    expect change_site(a, `{"ready":true}`).status() == 400
+    expect shown().body == before
+  })
+}
+
+test "a mark is lost just when the planned pair, the planned tone or its planned link changes" {
+  with_three_sites(() => {
+    plan_and_mark(plan_p(), [a, b, c])
+    expect put_plan(plan_p()).status() == 200
+    expect change_site(a, `{"antenna":"Whip"}`).status() == 200
+    expect admin().patch("/systems/1", `{"tone_hz":103.5}`).status() == 200
+    expect marks() == "true true true"
+
+    expect put_plan(plan_json([(b, 420_250_000)])).status() == 200
+    expect marks() == "true false true"
+    for link_hz in [420_150_000, 420_100_000] {
+      expect move_link(a, link_hz).status() == 200 and marks() == "false false true"
+    }
+
+    expect put_plan(plan_json([(b, 420_250_000)], tone_hz: "71.9")).status() == 200
+    expect marks() == "false false false"
+  })
+}
+
+test "either half of a new pair clears every mark" {
+  (output_hz, offset_hz) = each((442_300_000, 5_000_000), (442_200_000, -5_000_000))
+  with_three_sites(() => {
+    plan_and_mark(plan_p(), [a, b, c])
+    expect put_plan(plan_json([(b, 420_200_000)], output_hz, offset_hz)).status() == 200
+    expect marks() == "false false false"
+  })
+}
+
+test "a mark goes by the planned link's value, and not by whether it's listed" {
+  with_three_sites(() => {
+    plan_and_mark(plan_p(), [a, b, c])
+    expect put_plan(plan_json([(a, 420_100_000), (b, 420_200_000)])).status() == 200
+    expect move_link(a, 420_150_000).status() == 200
+    expect move_link(b, 420_200_000).status() == 200
+    expect change_site(c, `{"link_hz":420300000,"enabled":true}`).status() == 200
+    expect refusal(move_link(c, 442_200_000)) == "409 clashes_with_plan"
+    expect marks() == "true true true"
+
+    expect put_plan(plan_json([])).status() == 200
+    expect marks() == "false true true"
+  })
+}
+
+test "a site that's added later isn't ready, and a dropped plan's marks don't come back" {
+  with_three_sites(() => {
+    plan_and_mark(plan_p(), [a, b, c])
+    expect add_link(420_400_000).status() == 201 and marks() == "true true true false"
+    expect admin().delete("/systems/1/plan").status() == 204
+    expect put_plan(plan_p()).status() == 200 and marks() == "false false false false"
   })
 }

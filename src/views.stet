@@ -46,7 +46,7 @@ pub data PlanView is Json {
 
 pub PlanView is row_ids.Searchable { skip band }
 
-pub data PlannedSiteView is Json { site_id: Id<Sites>, link_hz: Int }
+pub data PlannedSiteView is Json { site_id: Id<Sites>, link_hz: Int, ready: Bool }
 
 pub fn of_system(id: Int, system: System) -> SystemView {
   repeater = system.repeater else panic("only a system that exists is shown")
@@ -95,6 +95,7 @@ fn of_plan(planned: Repeater, sites: Map<Int, Site>) -> PlanView {
     sites: sites.map((id, site) => PlannedSiteView {
       site_id: Id<Sites>(id),
       link_hz: site.planned_link_hz(),
+      ready: site.plan.ready,
     }),
   }
 }
