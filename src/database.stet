@@ -112,5 +112,15 @@ pub Migrations is db.Schema {
     ).block_rollback(),
     db.step("add_listed_link", "alter table site add column listed_link_hz bigint"),
     db.step("add_ready", "alter table site add column ready boolean not null default false"),
+
+    // A cutover may swap two links, and their rows are saved one at a time.
+    db.step(
+      "keep_links_apart_at_commit",
+      """
+        alter table site
+          drop constraint links_are_apart,
+          add constraint links_are_apart unique (repeater_id, link_hz) deferrable initially deferred
+        """,
+    ),
   ]
 }

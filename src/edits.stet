@@ -24,6 +24,7 @@ pub type Refusal =
   | clashes_with_plan
   | no_enabled_site
   | enabled_but_not_tuned
+  | cutover_held_up(site_id: Int)
   | too_many_sites
 
 // Makes a system with its first sites.
@@ -195,6 +196,27 @@ pub fn mark_site(edit system: System, id: Int, ready: Bool) {
   system.sites[id].plan.ready = ready
 }
 
+// Puts the plan on the air, and removes it. Every site follows, whether or not it's ready.
+pub fn cut_over(edit system: System) {
+  was = repeater_of(system)
+  repeater = was.after(plan_of(system))
+
+  // Only an edit by hand could have made a saved plan unlawful.
+  check_plan(system, repeater)
+  system.repeater = repeater
+  system.plan = none
+  for _, edit site in system.sites {
+    link_hz = site.planned_link_hz()
+    is_changed = repeater != was or link_hz != site.details.link_hz
+    needs_retuning = not site.plan.ready and (is_changed or site.details.needs_retuning)
+    site =
+      following(repeater, SiteDetails { ..copy site.details, link_hz, needs_retuning }, SitePlan {})
+  }
+
+  in_the_way = system.sites.keys().filter(id => is_enabled_but_not_tuned(system.sites[id].details))
+  if in_the_way.min() is some(site_id) { fail Refusal.cutover_held_up(site_id) }
+}
+
 spec fn has_another_enabled(system: System, id: Int) -> Bool {
   any other_id, other in system.sites { other_id != id and other.details.enabled }
 }
@@ -265,7 +287,11 @@ fn check_enabled(system: System) {
 }
 
 fn check_tuned(details: SiteDetails) {
-  if details.enabled and details.needs_retuning { fail Refusal.enabled_but_not_tuned }
+  if is_enabled_but_not_tuned(details) { fail Refusal.enabled_but_not_tuned }
+}
+
+fn is_enabled_but_not_tuned(details: SiteDetails) -> Bool {
+  details.enabled and details.needs_retuning
 }
 
 // Judges all of a plan, with no allowance for an old link. `planned` is the repeater after it.

@@ -25,7 +25,9 @@ test "only a trustee changes a system, and a stranger sees nothing" {
       ("PATCH", "{path}/sites/1", `{"enabled":false}`),
       ("DELETE", "{path}/sites/2", ""),
       ("PUT", "{path}/plan", plan_json([])),
-      ("PATCH", "{path}/plan/sites/1", `{"ready":true}`),
+      ("PATCH", "{path}/plan/sites/4", `{"ready":true}`),
+      ("POST", "{path}/plan/cutover", ""),
+      ("PUT", "{path}/plan", plan_json([])),
       ("DELETE", "{path}/plan", ""),
       ("DELETE", path, ""),
     ]
@@ -41,7 +43,7 @@ test "only a trustee changes a system, and a stranger sees nothing" {
 
     expect admin().get(path).body == before
     expect writes.map(((method, target, body)) => tru.call(method, target, body).status())
-      == [201, 200, 201, 200, 204, 200, 200, 204, 204]
+      == [201, 200, 201, 200, 204, 200, 200, 200, 200, 204, 204]
   })
 }
 

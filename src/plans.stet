@@ -1,4 +1,4 @@
-// The routes that plan a system's new pair.
+// The routes that plan a system's new pair, and cut over to it.
 import format { Flat }
 import json { Json }
 import server/db { Tx }
@@ -15,6 +15,7 @@ pub fn add_routes(edit router: http.Router<Text>) {
   router.change("PUT /systems/:id/plan", set_plan)
   router.change("DELETE /systems/:id/plan", drop_plan)
   router.change("PATCH /systems/:id/plan/sites/:site_id", mark_site)
+  router.change("POST /systems/:id/plan/cutover", cut_over)
 }
 
 data NewPlan is Json { plan: Flat<Plan>, links: ListedLinks = [] }
@@ -43,5 +44,10 @@ fn mark_site(trustee: Trustee, edit tx: Tx, id: Int, site_id: Int, mark: Mark) -
     edits.mark_site(edit system, site_id, mark.ready)
   })
 
+  views.of_system(id, saved)
+}
+
+fn cut_over(trustee: Trustee, edit tx: Tx, id: Int) -> SystemView {
+  saved = stored.update(trustee, edit tx, id, system => edits.cut_over(edit system))
   views.of_system(id, saved)
 }

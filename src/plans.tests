@@ -1,7 +1,10 @@
 // Tests of plans, from the first PUT to the cutover.
 import keys
+import sql
 import server/scenarios { Reply, kill, start }
 import server/test_db
+import ./database
+import ./main
 import ./scenes {
   admin, enroll, plan_json, refusal, set_up_system, site_json, system_json, test_keys,
   with_old_system, with_server,
@@ -57,6 +60,8 @@ fn plan_and_mark(body: Str, site_ids: [Int]) {
   expect put_plan(body).status() == 200
   for id in site_ids { expect mark(id).status() == 200 }
 }
+
+fn post_cutover() -> Reply { admin().post("/systems/1/plan/cutover", "") }
 
 // ## The plan
 
@@ -296,5 +301,118 @@ test "a site that's added later isn't ready, and a dropped plan's marks don't co
     expect add_link(420_400_000).status() == 201 and marks() == "true true true false"
     expect admin().delete("/systems/1/plan").status() == 204
     expect put_plan(plan_p()).status() == 200 and marks() == "false false false false"
+  })
+}
+
+// ## The cutover
+
+fn expect_to_be_held_up_by(site_id: Int) {
+  before = shown().body
+  reply = post_cutover()
+  expect refusal(reply) == "409 site_not_ready"
+  expect reply.text_at("error") == "site {site_id} isn't ready, so mark it or disable it first"
+  expect shown().body == before
+}
+
+fn retuning() -> Text { column("sites", "needs_retuning") }
+
+fn present_pair_and_tone(links: [(Int, Int)]) -> Text {
+  plan_json(links, 444_100_000, 5_000_000, "100.0")
+}
+
+test "the cutover waits for the enabled sites, and leaves a disabled one to be retuned" {
+  with_three_sites(() => {
+    expect refusal(post_cutover()) == "404 no_plan"
+    plan_and_mark(plan_p(), [])
+    expect_to_be_held_up_by(a)
+    expect mark(a).status() == 200
+    expect_to_be_held_up_by(b)
+    expect mark(b).status() == 200
+    expect admin().patch("/systems/1", `{"name":"W7XYZ"}`).status() == 200
+
+    done = post_cutover()
+    expect done.status() == 200 and done.body == shown().body
+    expect done.int_at("output_hz") == 442_200_000 and done.text_at("name") == "W7XYZ"
+    expect done.body.count(`"input_hz":447200000,"offset_hz":5000000,"tone_hz":67.0}`) == 3
+    expect column("sites", "link_hz") == "420100000 420200000 420300000"
+    expect column("sites", "enabled") == "true true false"
+    expect done.json_at("plan") == "null" and retuning() == "false false true"
+    expect refusal(post_cutover()) == "404 no_plan"
+    expect refusal(admin().post("/systems/9/plan/cutover", "")) == "404 no_such_system"
+
+    expect refusal(change_site(c, `{"enabled":true}`)) == "409 site_not_ready"
+    expect refusal(change_site(a, `{"needs_retuning":true}`)) == "409 site_not_ready"
+    expect change_site(c, `{"enabled":true,"needs_retuning":false}`).status() == 200
+  })
+}
+
+test "two links swap, and a site that nothing changes for needn't be ready" {
+  with_three_sites(() => {
+    expect change_site(c, `{"enabled":true}`).status() == 200
+    plan_and_mark(present_pair_and_tone([(a, 447_200_000), (b, 420_100_000)]), [a])
+    expect_to_be_held_up_by(b)
+    expect mark(b).status() == 200 and post_cutover().status() == 200
+    expect column("sites", "link_hz") == "447200000 420100000 420300000"
+    expect retuning() == "false false false"
+  })
+}
+
+test "a new output, offset or tone by itself holds up the cutover" {
+  plan = each(
+    plan_json([], 444_200_000, 5_000_000, "100.0"),
+    plan_json([], 444_100_000, -5_000_000, "100.0"),
+    plan_json([], 444_100_000, 5_000_000, "103.5"),
+  )
+
+  with_three_sites(() => {
+    plan_and_mark(plan, [b])
+    expect_to_be_held_up_by(a)
+    expect change_site(a, `{"enabled":false}`).status() == 200 and post_cutover().status() == 200
+    expect retuning() == "true false true"
+  })
+}
+
+test "a site goes on needing retuning until a cutover that it's ready for" {
+  with_three_sites(() => {
+    expect change_site(c, `{"needs_retuning":true}`).status() == 200
+    plan_and_mark(present_pair_and_tone([]), [])
+    expect post_cutover().status() == 200 and retuning() == "false false true"
+    plan_and_mark(present_pair_and_tone([]), [c])
+    expect post_cutover().status() == 200 and retuning() == "false false false"
+  })
+}
+
+test "the cutover goes by what's on the air by then" {
+  with_three_sites(() => {
+    plan_and_mark(present_pair_and_tone([]), [])
+    expect admin().patch("/systems/1", `{"tone_hz":103.5}`).status() == 200
+    expect_to_be_held_up_by(a)
+
+    plan_and_mark(plan_p(), [])
+    expect move_link(b, 420_200_000).status() == 200
+    expect admin().patch("/systems/1", `{"output_hz":442200000,"tone_hz":67.0}`).status() == 200
+    expect post_cutover().status() == 200 and retuning() == "false false false"
+  })
+}
+
+const system_with_an_old_link: Sql = """
+  with added as (insert into repeater values (1, 'W7ABC', 444100000, 5000000, 100.0))
+  insert into site values
+    (1, 1, 'Bald Hill', 'King', 'king', 'Whip', 'Yagi', 420, true, 449100000, 5000000, 100.0)
+  """
+
+fn bands_found_on() -> List<Str> {
+  ["2m", "70cm"].filter(band => admin().get("/systems?band={band}").int_at("items.size") == 1)
+}
+
+test "a system from before plans is upgraded, and is found on its new band only after the cutover" {
+  before_plans = database.Migrations.steps[..10]
+  test_db.run(main.main, before_plans, inserts: [system_with_an_old_link], () => {
+    expect shown().json_at("plan") == "null" and retuning() == "false"
+    expect refusal(put_plan(plan_json([], 146_940_000, -600_000, "100.0"))) == "422 link_in_no_band"
+    plan_and_mark(plan_json([(a, 444_100_000)], 146_940_000, -600_000, "100.0"), [a])
+    expect bands_found_on() == ["70cm"]
+    expect post_cutover().status() == 200
+    expect bands_found_on() == ["2m"] and column("sites", "link_hz") == "444100000"
   })
 }

@@ -135,6 +135,8 @@ fn error_for(refusal: Refusal) -> error.Error {
       (409, "clashes_with_plan", "the plan has that frequency for its pair or another link")
     :no_enabled_site => (409, "no_enabled_site", "a system needs at least one enabled site")
     :enabled_but_not_tuned => (409, "site_not_ready", "a site that needs retuning can't be enabled")
+    :cutover_held_up(site_id) =>
+      (409, "site_not_ready", "site {site_id} isn't ready, so mark it or disable it first")
     :too_many_sites => (409, "too_many_sites", "a system may have at most {edits.max_sites} sites")
   }
 
