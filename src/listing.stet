@@ -8,30 +8,49 @@ import server/verbs { Verbs }
 import ./access { Coordinator }
 import ./bands
 import ./linked { Site }
+import ./tones { Tone }
 
 pub fn add_routes(edit router: http.Router<Text>) {
   router.read("GET /listing.csv", download_listing)
 }
 
-data Entry is Row { system_id: Int, system_name: Text, output_hz: Int, id: Int, site: Site }
+data Entry is Row {
+  system_id: Int,
+  system_name: Text,
+  output_hz: Int,
+  id: Int,
+  site: Site,
+
+  // These are all none if the system has no plan.
+  planned_output_hz: Int?,
+  planned_offset_hz: Int?,
+  planned_input_hz: Int?,
+  planned_tone_hz: Tone?,
+}
 
 // Each column's heading, and what a spreadsheet has to be kept from doing to its cells.
-table Column     | format: csv.ColumnFormat {
-  system_id      | :general
-  system         | :words
-  band           | :general
-  output_hz      | :general
-  offset_hz      | :general
-  input_hz       | :general
-  tone_hz        | :general
-  site_id        | :general
-  location       | :words
-  county         | :words
-  antenna        | :words
-  link_path      | :words
-  link_hz        | :general
-  enabled        | :general
-  needs_retuning | :general
+table Column        | format: csv.ColumnFormat {
+  system_id         | :general
+  system            | :words
+  band              | :general
+  output_hz         | :general
+  offset_hz         | :general
+  input_hz          | :general
+  tone_hz           | :general
+  site_id           | :general
+  location          | :words
+  county            | :words
+  antenna           | :words
+  link_path         | :words
+  link_hz           | :general
+  enabled           | :general
+  needs_retuning    | :general
+  planned_output_hz | :general
+  planned_offset_hz | :general
+  planned_input_hz  | :general
+  planned_tone_hz   | :general
+  planned_link_hz   | :general
+  ready             | :general
 }
 
 fn Entry.cell(self, column: Column) -> Text {
@@ -51,7 +70,17 @@ fn Entry.cell(self, column: Column) -> Text {
     :link_hz => "{@site.details.link_hz}"
     :enabled => yes_or_no(@site.details.enabled)
     :needs_retuning => yes_or_no(@site.details.needs_retuning)
+    :planned_output_hz => @planned_output_hz.map(hz => "{hz}") else ""
+    :planned_offset_hz => @planned_offset_hz.map(hz => "{hz}") else ""
+    :planned_input_hz => @planned_input_hz.map(hz => "{hz}") else ""
+    :planned_tone_hz => @planned_tone_hz.map(hz => "{hz}") else ""
+    :planned_link_hz => @if_planned("{@site.planned_link_hz()}")
+    :ready => @if_planned(yes_or_no(@site.plan.ready))
   }
+}
+
+fn Entry.if_planned(self, take cell: Text) -> Text {
+  if @planned_output_hz is none { "" } else { cell }
 }
 
 fn yes_or_no(is_so: Bool) -> Text {
@@ -64,9 +93,12 @@ fn download_listing(coordinator: Coordinator) -> http.Response {
   sheet.write_row(Column.all.map(column => copy column.name))
   db.each_batch(
     """
-      select site.*, repeater.id as system_id, repeater.name as system_name, repeater.output_hz
+      select site.*, repeater.id as system_id, repeater.name as system_name, repeater.output_hz,
+        plan.output_hz as planned_output_hz, plan.offset_hz as planned_offset_hz,
+        plan.output_hz + plan.offset_hz as planned_input_hz, plan.tone_hz as planned_tone_hz
       from {access.sites(coordinator.caller)}
       join {access.repeaters(coordinator.caller)} on repeater.id = site.repeater_id
+      left join {access.plans(coordinator.caller)} on plan.repeater_id = repeater.id
       order by repeater.output_hz, repeater.id, site.id
       """,
     (batch: List<Entry>) => {

@@ -7,6 +7,7 @@ with scenarios
 with Keys, keys.KeyChecks = test_keys()
 
 const headings = "system_id|system|band|output_hz|offset_hz|input_hz|tone_hz|site_id|location|county|antenna|link_path|link_hz|enabled|needs_retuning"
+  + "|planned_output_hz|planned_offset_hz|planned_input_hz|planned_tone_hz|planned_link_hz|ready"
 
 fn rows_of(reply: Reply) -> List<Text> { csv.rows(reply.body, ',').map(row => row.join("|")) }
 
@@ -26,9 +27,9 @@ test "the listing has every site, in order of output frequency" {
     expect listing.header("content-disposition").contains("listing.csv")
     expect rows_of(listing) == [
       headings,
-      "2|W7ABC|2m|146940000|-600000|146340000|100.0|2|Bald Hill|King|Four dipoles|Yagi to the main site|420900000|yes|no",
-      "2|W7ABC|2m|146940000|-600000|146340000|100.0|3|Bald Hill|Pierce|Four dipoles|Yagi to the main site|420800000|no|no",
-      "1|UHF|70cm|442500000|5000000|447500000|67.0|1|Bald Hill|King|Four dipoles|Yagi to the main site|420700000|yes|no",
+      "2|W7ABC|2m|146940000|-600000|146340000|100.0|2|Bald Hill|King|Four dipoles|Yagi to the main site|420900000|yes|no||||||",
+      "2|W7ABC|2m|146940000|-600000|146340000|100.0|3|Bald Hill|Pierce|Four dipoles|Yagi to the main site|420800000|no|no||||||",
+      "1|UHF|70cm|442500000|5000000|447500000|67.0|1|Bald Hill|King|Four dipoles|Yagi to the main site|420700000|yes|no||||||",
     ]
   })
 }
@@ -55,7 +56,7 @@ test "no text column lets a spreadsheet run a cell, or turn it into a number or 
       cell = "'{text}"
       expect rows_of(admin().get("/listing.csv")) == [
         headings,
-        "1|{cell}|2m|146940000|-600000|146340000|100.0|1|{cell}|{cell}|{cell}|{cell}|420100000|yes|no",
+        "1|{cell}|2m|146940000|-600000|146340000|100.0|1|{cell}|{cell}|{cell}|{cell}|420100000|yes|no||||||",
       ]
     }
   })

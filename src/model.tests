@@ -166,7 +166,7 @@ fn System.listing_rows(self) -> List<Text> {
   settings = "{@pair.band}|{@pair.output_hz}|{@pair.offset_hz}|{@input_hz()}|{@tone.hz}"
   @sites.map(site => {
     "{@id}|W7ABC|{settings}|{site.id}|Hill|{site.county.typed}|Whip|Yagi|{site.link.hz}|"
-      + "{yes_or_no(site.enabled)}|{yes_or_no(site.needs_retuning)}"
+      + "{yes_or_no(site.enabled)}|{yes_or_no(site.needs_retuning)}||||||"
   })
 }
 

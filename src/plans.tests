@@ -1,4 +1,5 @@
 // Tests of plans, from the first PUT to the cutover.
+import csv
 import keys
 import sql
 import server/scenarios { Reply, kill, start }
@@ -301,6 +302,33 @@ test "a site that's added later isn't ready, and a dropped plan's marks don't co
     expect add_link(420_400_000).status() == 201 and marks() == "true true true false"
     expect admin().delete("/systems/1/plan").status() == 204
     expect put_plan(plan_p()).status() == 200 and marks() == "false false false false"
+  })
+}
+
+// Returns each site's row of the listing, from its link on.
+fn row_endings() -> List<Text> {
+  csv.rows(admin().get("/listing.csv").body, ',')[1..].map(row => row[12..].join(","))
+}
+
+test "the listing shows a plan and its marks, and keeps the order of what's on the air" {
+  with_three_sites(() => {
+    _ = admin()
+      .post("/systems", system_json([site_json(420_900_000)], "UHF", 443_000_000, 5_000_000))
+    before = row_endings()
+    expect before[1] == "420100000,yes,no,,,,,,"
+    plan_and_mark(plan_p(), [a])
+    expect admin().get("/listing.csv").body.contains(",447200000,67.0,420100000,yes\r\n")
+    expect row_endings() == [
+      "420900000,yes,no,,,,,,",
+      "420100000,yes,no,442200000,5000000,447200000,67.0,420100000,yes",
+      "447200000,yes,no,442200000,5000000,447200000,67.0,420200000,no",
+      "420300000,no,no,442200000,5000000,447200000,67.0,420300000,no",
+    ]
+
+    expect admin().delete("/systems/1/plan").status() == 204 and row_endings() == before
+    expect put_plan(plan_json([], 146_940_000, -600_000)).status() == 200
+    expect change_site(c, `{"needs_retuning":true}`).status() == 200
+    expect row_endings()[3] == "420300000,no,yes,146940000,-600000,146340000,67.0,420300000,no"
   })
 }
 
