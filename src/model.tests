@@ -60,6 +60,9 @@ data SitePatch {
   needs_retuning: Bool? = none,
 }
 
+// Each Pick chooses a site. If two choose the same one, it's listed twice.
+type ListedLinks = List<(Pick, Link)> where it.size <= 3
+
 // Each Pick chooses among the systems or the sites that there are by then.
 type Action =
   | add_system(Pair, Tone, NewSites)
@@ -68,13 +71,23 @@ type Action =
   | add_site(Pick, NewSite)
   | change_site(Pick, Pick, SitePatch)
   | remove_site(Pick, Pick)
+  | set_plan(Pick, Pair, Tone, ListedLinks)
+  | drop_plan(Pick)
+  | mark(Pick, Pick, Bool)
+  | cut_over(Pick)
   | crash
 
 type Actions = List<Action> where it.size <= 16
 
 // A site has no settings of its own here, so it can't be out of step.
 data Site { id: Int, county: County, link: Link, enabled: Bool, needs_retuning: Bool = false }
-data System { id: Int, pair: Pair, tone: Tone, sites: List<Site> }
+data System { id: Int, pair: Pair, tone: Tone, sites: List<Site>, plan: Plan? = none }
+
+// What a site has to be set to. A mark holds the one that it was given for.
+data Tuning { pair: Pair, tone: Tone, link: Link }
+
+// The Maps' keys are sites' ids.
+data Plan { pair: Pair, tone: Tone, listed: Map<Int, Link>, marks: Map<Int, Tuning> }
 
 // ## The rules
 
@@ -98,13 +111,39 @@ fn System.problems(self, was: System?) -> List<Text> {
   found.filter(problem => problem != "")
 }
 
+fn Plan.tuning(self, site: Site) -> Tuning {
+  Tuning { pair: @pair, tone: @tone, link: @listed.get(site.id) else site.link }
+}
+
+// A plan is lawful if a new system could be added with its pair, tone and links.
+fn System.plan_problems(self) -> List<Text> {
+  plan = @plan else return []
+  sites = @sites.map(site => Site { ..site, link: plan.tuning(site).link })
+  System { id: 0, pair: plan.pair, tone: plan.tone, sites }.problems(none)
+}
+
+fn System.forget_stale_marks(edit self) {
+  edit plan = @plan else return
+  for site in @sites {
+    if plan.marks.get(site.id) != plan.tuning(site) { _ = plan.marks.swap_remove(site.id) }
+  }
+}
+
 fn System.is_on_the_pair(self, site: Site) -> Bool {
   [@pair.output_hz, @input_hz()].has(site.link.hz)
 }
 
 // Expects the server to have accepted a request just if the system that it asks for has no problem.
 fn was_accepted(reply: Reply, status: Int, was: System?, wanted: System) -> Bool {
-  problems = wanted.problems(was)
+  var problems = wanted.problems(was)
+  if problems.is_empty() and not wanted.plan_problems().is_empty() {
+    problems.push("409 clashes_with_plan")
+  }
+
+  was_accepted_unless(problems, reply, status)
+}
+
+fn was_accepted_unless(problems: [Text], reply: Reply, status: Int) -> Bool {
   if problems.is_empty() {
     expect reply.status() == status
   } else {
@@ -112,6 +151,11 @@ fn was_accepted(reply: Reply, status: Int, was: System?, wanted: System) -> Bool
   }
 
   problems.is_empty()
+}
+
+fn expect_to_name_the_first(sites: [Site], reply: Reply) {
+  expect reply.text_at("error").words().filter_map(word => word.to_int())
+    == sites.map(site => site.id).sorted()[..1]
 }
 
 // ## What's sent and shown
@@ -134,7 +178,8 @@ fn Site.details(self) -> Text {
     + "{@link.member()},\"enabled\":{@enabled},\"needs_retuning\":{@needs_retuning}"
 }
 
-fn System.input_hz(self) -> Int { @pair.output_hz + @pair.offset_hz }
+fn Pair.input_hz(self) -> Int { @output_hz + @offset_hz }
+fn System.input_hz(self) -> Int { @pair.input_hz() }
 
 fn System.site_json(self, site: Site) -> Text {
   object([
@@ -154,8 +199,28 @@ fn System.json(self) -> Text {
   object([
     @members(),
     "\"sites\":[{@sites.map(site => @site_json(site)).join(",")}]",
-    `"plan":null`,
+    "\"plan\":{@plan_json()}",
   ])
+}
+
+fn System.plan_json(self) -> Text {
+  plan = @plan else return "null"
+  sites = @sites.map(site => object([
+    "\"site_id\":{site.id}",
+    plan.tuning(site).link.member(),
+    "\"ready\":{plan.marks.has(site.id)}",
+  ]))
+
+  object([
+    "\"band\":\"{plan.pair.band}\",{plan.pair.members()},\"input_hz\":{plan.pair.input_hz()}",
+    plan.tone.member(),
+    "\"sites\":[{sites.join(",")}]",
+  ])
+}
+
+fn Plan.cells(self, site: Site) -> Text {
+  "{@pair.output_hz}|{@pair.offset_hz}|{@pair.input_hz()}|{@tone.hz}|{@tuning(site).link.hz}|"
+    + yes_or_no(@marks.has(site.id))
 }
 
 fn yes_or_no(is_so: Bool) -> Str {
@@ -166,7 +231,8 @@ fn System.listing_rows(self) -> List<Text> {
   settings = "{@pair.band}|{@pair.output_hz}|{@pair.offset_hz}|{@input_hz()}|{@tone.hz}"
   @sites.map(site => {
     "{@id}|W7ABC|{settings}|{site.id}|Hill|{site.county.typed}|Whip|Yagi|{site.link.hz}|"
-      + "{yes_or_no(site.enabled)}|{yes_or_no(site.needs_retuning)}||||||"
+      + "{yes_or_no(site.enabled)}|{yes_or_no(site.needs_retuning)}|"
+      + (@plan?.cells(site) else "|||||")
   })
 }
 
@@ -209,9 +275,7 @@ fn change_system(edit system: System, pair: Pair?, tone: Tone?) {
   reply = admin().patch("/systems/{system.id}", object(members))
   if not was_accepted(reply, 200, system, wanted) {
     if reply.status() == 409 {
-      in_the_way = wanted.sites.filter(site => wanted.is_on_the_pair(site)).map(site => site.id)
-      expect reply.text_at("error").words().filter_map(word => word.to_int())
-        == in_the_way.sorted()[..1]
+      expect_to_name_the_first(wanted.sites.filter(site => wanted.is_on_the_pair(site)), reply)
     }
 
     return
@@ -254,6 +318,7 @@ fn change_site(edit system: System, at: Int, patch: SitePatch) {
 
   expect reply.body == wanted.site_json(wanted.sites[at])
   system = wanted
+  system.forget_stale_marks()
 }
 
 fn remove_site(edit system: System, at: Int) {
@@ -262,6 +327,69 @@ fn remove_site(edit system: System, at: Int) {
   reply = admin().delete("/systems/{system.id}/sites/{site.id}")
   if was_accepted(reply, 204, system, wanted) { system = wanted }
 }
+
+fn set_plan(edit system: System, pair: Pair, tone: Tone, links: [(Pick, Link)]) {
+  by_id = links.map(((pick, link)) => (system.sites[pick % system.sites.size].id, link))
+  links_json = by_id.map(((id, link)) => object(["\"site_id\":{id}", link.member()])).join(",")
+  body = object([pair.members(), tone.member(), "\"links\":[{links_json}]"])
+  reply = admin().put("/systems/{system.id}/plan", body)
+  listed = Map.of_pairs(by_id)
+  if listed.size < links.size {
+    expect reply.status() == 400
+    return
+  }
+
+  var wanted = copy system
+  wanted.plan = Plan { pair, tone, listed, marks: system.plan?.marks else Map() }
+  if not was_accepted_unless(wanted.plan_problems(), reply, 200) { return }
+
+  system = wanted
+  system.forget_stale_marks()
+  expect reply.body == system.json()
+}
+
+fn drop_plan(edit system: System) {
+  reply = admin().delete("/systems/{system.id}/plan")
+  if system.plan is none { return expect_no_plan(reply) }
+
+  expect reply.status() == 204
+  system.plan = none
+}
+
+fn mark(edit system: System, at: Int, ready: Bool) {
+  site = system.sites[at]
+  reply = admin().patch("/systems/{system.id}/plan/sites/{site.id}", "\{\"ready\":{ready}\}")
+  edit plan = system.plan else return expect_no_plan(reply)
+  if ready { plan.marks[site.id] = plan.tuning(site) } else { _ = plan.marks.swap_remove(site.id) }
+  expect reply.status() == 200 and reply.body == system.json()
+}
+
+fn cut_over(edit system: System) {
+  reply = admin().post("/systems/{system.id}/plan/cutover", "")
+  plan = system.plan else return expect_no_plan(reply)
+  var wanted = System { id: system.id, pair: plan.pair, tone: plan.tone, sites: system.sites }
+  for edit site in wanted.sites {
+    if plan.marks.has(site.id) {
+      site.needs_retuning = false
+    } else if plan.tuning(site)
+        != Tuning { pair: system.pair, tone: system.tone, link: site.link } {
+      site.needs_retuning = true
+    }
+
+    site.link = plan.tuning(site).link
+  }
+
+  in_the_way = wanted.sites.filter(site => site.enabled and site.needs_retuning)
+  if not in_the_way.is_empty() {
+    expect refusal(reply) == "409 site_not_ready"
+    return expect_to_name_the_first(in_the_way, reply)
+  }
+
+  expect reply.status() == 200 and reply.body == wanted.json()
+  system = wanted
+}
+
+fn expect_no_plan(reply: Reply) { expect refusal(reply) == "404 no_plan" }
 
 fn act(edit club: List<System>, action: Action) {
   if club.is_empty() and action is not :add_system(_, _, _) { return }
@@ -282,6 +410,13 @@ fn act(edit club: List<System>, action: Action) {
       edit system = club[pick % club.size]
       remove_site(edit system, site_pick % system.sites.size)
     }
+    :set_plan(pick, pair, tone, links) => set_plan(edit club[pick % club.size], pair, tone, links)
+    :drop_plan(pick) => drop_plan(edit club[pick % club.size])
+    :mark(pick, site_pick, ready) => {
+      edit system = club[pick % club.size]
+      mark(edit system, site_pick % system.sites.size, ready)
+    }
+    :cut_over(pick) => cut_over(edit club[pick % club.size])
     :crash => {
       kill()
       start([])
@@ -324,6 +459,22 @@ test "the server agrees with a plain list of systems" (actions: Actions) {
   play(actions)
 }
 
+// Few generated lists get as far as a cutover. So here every system starts with a plan and its
+// first site ready, and is cut over at the end.
+test "the server agrees with the list while there are plans" (actions: Actions) {
+  set_time_limit(5m)
+  planning: List<Action> = [
+    :set_plan(0, :old_pair, :usual, [(0, :first), (1, :second), (2, :third)]),
+    :set_plan(1, :old_pair, :lowest, [(1, :third)]),
+    :set_plan(2, :minus_on_2m, :usual, [(0, :second), (1, :first)]),
+    :mark(0, 0, true),
+    :mark(1, 0, true),
+    :mark(2, 0, true),
+  ]
+
+  play(planning + actions + [:cut_over(0), :cut_over(1), :cut_over(2)])
+}
+
 // A quick run generates only a few lists, so this one has each action accepted and refused.
 test "the server agrees with the list on each kind of action" {
   new = NewSite { county: :loud_king, link: :third, enabled: true }
@@ -339,6 +490,18 @@ test "the server agrees with the list on each kind of action" {
     :change_site(1, 1, SitePatch { link: some(:fourth) }),
     :change_system(1, some(:minus_on_2m), some(:lowest)),
     :change_system(2, some(:over_the_edge), none),
+    :cut_over(1),
+    :set_plan(1, :on_70cm, :usual, [(0, :third)]),
+    :set_plan(1, :on_70cm, :usual, [(0, :first), (0, :first)]),
+    :set_plan(1, :on_70cm, :usual, [(0, :third), (2, :first)]),
+    :add_site(1, NewSite { ..new, link: :first }),
+    :cut_over(1),
+    :mark(1, 2, true),
+    :cut_over(1),
+    :mark(1, 2, false),
+    :set_plan(2, :on_70cm, :usual, []),
+    :drop_plan(2),
+    :drop_plan(2),
     :crash,
     :remove_site(1, 0),
     :remove_system(2),
