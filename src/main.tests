@@ -193,6 +193,52 @@ test "a site that's added as its system is removed isn't left behind" {
   })
 }
 
+// System 1 has a plan that swaps its two links, and both sites are ready.
+fn set_up_cutover() {
+  path = set_up_system([420_100_000, 420_200_000])
+  _ = admin().put("{path}/plan", plan_json([(1, 420_200_000), (2, 420_100_000)]))
+  for id in [1, 2] {
+    expect admin().patch("{path}/plan/sites/{id}", `{"ready":true}`).status() == 200
+  }
+}
+
+test "of two cutovers at once, one is done" {
+  with_server(() => {
+    set_up_cutover()
+    statuses = at_once(2, _ => admin().post("/systems/1/plan/cutover", "").status())
+    expect statuses.sorted() == [200, 404]
+    expect admin().get("/systems/1").int_at("sites.0.link_hz") == 420_200_000
+  })
+}
+
+test "a cutover that races a new plan never puts on the air what the sites weren't marked for" {
+  with_server(() => {
+    set_up_cutover()
+    statuses = at_once(2, at => match at {
+      0 => admin().post("/systems/1/plan/cutover", "").status()
+      else => admin().put("/systems/1/plan", plan_json([], tone_hz: "71.9")).status()
+    })
+
+    now = admin().get("/systems/1")
+    expect statuses == [200, 200] or statuses == [409, 200]
+    expect now.json_at("tone_hz") == if statuses[0] == 200 { "67.0" } else { "100.0" }
+    expect now.json_at("plan.tone_hz") == "71.9" and not now.contains(`"ready":true`)
+  })
+}
+
+test "a site that's enabled as the cutover comes either holds it up or stays disabled" {
+  with_server(() => {
+    set_up_cutover()
+    expect admin().post("/systems/1/sites", site_json(420_300_000, enabled: false)).status() == 201
+    statuses = at_once(2, at => match at {
+      0 => admin().post("/systems/1/plan/cutover", "").status()
+      else => admin().patch("/systems/1/sites/3", `{"enabled":true}`).status()
+    })
+
+    expect statuses == [200, 409] or statuses == [409, 200]
+  })
+}
+
 fn accounts_and_tones() -> List<List<Text?>> {
   test_db.rows("select name from account union all select tone_hz::text from repeater order by 1")
 }
@@ -274,6 +320,24 @@ test "whatever fails during a change of pair, the system is all old or all new" 
     reply = simulate(() => admin().patch(path, `{"output_hz":146820000}`))
     now = admin().get(path).body
     expect now == after or (now == before and reply.end is not :status(200))
+  })
+}
+
+test "whatever fails during a cutover, it's done whole or not at all" {
+  set_time_limit(5m)
+  with_server(() => {
+    set_up_cutover()
+    before = admin().get("/systems/1").body
+    reply = simulate(() => admin().post("/systems/1/plan/cutover", ""))
+    now = admin().get("/systems/1")
+    if now.body == before {
+      expect reply.end is not :status(200)
+    } else {
+      expect now.json_at("plan") == "null" and now.int_at("output_hz") == 442_200_000
+      expect now.body.count(`"input_hz":447200000,"offset_hz":5000000,"tone_hz":67.0}`) == 2
+      expect (now.int_at("sites.0.link_hz"), now.int_at("sites.1.link_hz"))
+        == (420_200_000, 420_100_000)
+    }
   })
 }
 

@@ -90,6 +90,46 @@ def edit(full):
     assert sum(each["enabled"] for each in sites) == 1
 
 
+def plan_all():
+    """Gives every system a plan in which each site takes the next one's link."""
+    first = json.loads(expect(200, "GET", "/systems"))
+    second = json.loads(expect(200, "GET", f"/systems?after={first['next']}"))
+    for found in first["items"] + second["items"]:
+        path = f"/systems/{found['id']}"
+        sites = json.loads(expect(200, "GET", path))["sites"]
+        links = [
+            {"site_id": each["id"], "link_hz": following["link_hz"]}
+            for each, following in zip(sites, sites[1:] + sites[:1])
+        ]
+        pair = {"output_hz": 1_290_000_000, "offset_hz": -20_000_000}
+        expect(200, "PUT", f"{path}/plan", {**pair, "tone_hz": 254.1, "links": links})
+
+
+def cut_over(full):
+    path = f"/systems/{full['id']}"
+    before = json.loads(expect(200, "GET", path))
+    ids = [each["id"] for each in before["sites"]]
+    enabled_id = next(each["id"] for each in before["sites"] if each["enabled"])
+    assert f"site {enabled_id} " in json.loads(expect(409, "POST", f"{path}/plan/cutover"))["error"]
+
+    # All but one of the sites are marked at once.
+    snowed_in = next(n for n in ids if n != enabled_id)
+    marks = [f"{path}/plan/sites/{n}" for n in ids if n != snowed_in]
+    with ThreadPoolExecutor(8) as pool:
+        list(pool.map(lambda mark: expect(200, "PATCH", mark, {"ready": True}), marks))
+
+    sites = json.loads(expect(200, "POST", f"{path}/plan/cutover"))["sites"]
+    links = [each["link_hz"] for each in before["sites"]]
+    assert [each["link_hz"] for each in sites] == links[1:] + links[:1]
+    assert [each["input_hz"] for each in sites] == [1_270_000_000] * SITES
+    assert [each["id"] for each in sites if each["needs_retuning"]] == [snowed_in]
+
+    expect(200, "PUT", f"{path}/plan", {"output_hz": 442_500_000, "offset_hz": 5_000_000, "tone_hz": 67})
+    moved = {"link_hz": 447_500_000}
+    assert b"clashes_with_plan" in expect(409, "PATCH", f"{path}/sites/{ids[-1]}", moved)
+    expect(204, "DELETE", f"{path}/plan")
+
+
 def search():
     path = f"/systems?band=2m&county={urllib.parse.quote(LONGEST)}"
     first = json.loads(expect(200, "GET", path))
@@ -104,6 +144,7 @@ def download():
     for row in rows:
         assert int(row["input_hz"]) == int(row["output_hz"]) + int(row["offset_hz"])
         assert row["location"] == LONGEST
+        assert row["planned_input_hz"] == "1270000000" and row["ready"] == "no"
 
 
 def timed(step, *args):
@@ -118,8 +159,10 @@ try:
     wait_for_server()
     full = timed(fill)
     timed(edit, full)
+    timed(plan_all)
     timed(search)
     timed(download)
+    timed(cut_over, full)
     expect(204, "DELETE", f"/systems/{full['id']}")
     expect(201, "POST", "/systems", system(1))
 finally:
