@@ -42,7 +42,7 @@ pub fn new_system(repeater: Repeater, sites: [SiteDetails]) -> System {
 
   claim if succeeds { result.is_valid() }
   claim if succeeds {
-    result.repeater == repeater and result.sites.size == sites.size
+    result.repeater == repeater and result.sites.size == sites.size and result.plan is none
   }
 
   claim if succeeds {
@@ -54,7 +54,7 @@ pub fn new_system(repeater: Repeater, sites: [SiteDetails]) -> System {
   check_repeater(repeater)
   var system = System { repeater }
   for at, details in sites {
-    invariant system.repeater == repeater and system.sites.size == at
+    invariant system.repeater == repeater and system.sites.size == at and system.plan is none
     invariant every _, site in system.sites {
       any i in 0..at { sites[i] == site.details }
     }
@@ -93,6 +93,12 @@ pub fn set_repeater(edit system: System, repeater: Repeater) {
     system.sites.get(id)?.details == (old system).sites.get(id)?.details
   }
 
+  // The plan and its marks are left alone.
+  claim system.plan == (old system).plan
+  claim every id: Int {
+    system.sites.get(id)?.plan == (old system).sites.get(id)?.plan
+  }
+
   was = repeater_of(system)
   check_repeater(repeater)
   if repeater.output_hz != was.output_hz or repeater.offset_hz != was.offset_hz {
@@ -110,13 +116,14 @@ pub fn add_site(edit system: System, details: SiteDetails) {
       and (old system).sites.size < 100
       and details.is_tuned_or_disabled()
       and repeater.may_have_link(details.link_hz)
+      and (old system).plan_has_room_for(none, details.link_hz)
       and every _, site in (old system).sites { site.details.link_hz != details.link_hz })
   claim if succeeds {
     system.sites.size == (old system).sites.size + 1
-      and any _, site in system.sites { site.details == details }
+      and any _, site in system.sites { site.details == details and site.plan == SitePlan {} }
   }
 
-  claim system.repeater == (old system).repeater
+  claim system.repeater == (old system).repeater and system.plan == (old system).plan
   claim every id, site in (old system).sites { system.sites.get(id) == site }
 
   repeater = repeater_of(system)
@@ -131,15 +138,22 @@ pub fn add_site(edit system: System, details: SiteDetails) {
 pub fn set_site(edit system: System, id: Int, details: SiteDetails) {
   claim succeeds
     == ((old system).repeater is some(repeater)
-      and (old system).sites.has(id)
+      and (old system).sites.get(id) is some(site)
       and (details.enabled or has_another_enabled(old system, id))
       and details.is_tuned_or_disabled()
       and ((old system).has_link(id, details.link_hz) or repeater.may_have_link(details.link_hz))
+      and (not moves_planned_link(site, details)
+        or (old system).plan_has_room_for(id, details.link_hz))
       and every other_id, other in (old system).sites {
         other_id == id or other.details.link_hz != details.link_hz
       })
 
   claim if succeeds { system.sites.get(id)?.details == details }
+  claim if succeeds and (old system).sites.get(id) is some(site) {
+    system.sites.get(id)?.plan
+      == SitePlan { ..site.plan, ready: site.plan.ready and not moves_planned_link(site, details) }
+  }
+
   claim changes_only(old system, system, id)
 
   repeater = repeater_of(system)
@@ -172,25 +186,61 @@ pub fn remove_site(edit system: System, id: Int) {
 
 // Replaces any earlier plan. `links` has the planned links that are listed, by their sites' ids.
 pub fn set_plan(edit system: System, plan: Plan, links: Map<Int, Hertz>) {
-  repeater = repeater_of(system)
-  if links.any((id, _) => not system.sites.has(id)) { fail Refusal.no_such_site }
-  for id, edit site in system.sites {
-    was_link_hz = site.planned_link_hz()
-    site.plan.listed_link_hz = links.get(id)
-    if system.plan != plan or site.planned_link_hz() != was_link_hz { site.plan.ready = false }
+  claim succeeds
+    == ((old system).repeater is some(repeater)
+      and (every id, _ in links { (old system).sites.has(id) })
+      and repeater.after(plan).follows_the_band_plan()
+      and tones.standard.has(plan.tone_hz)
+      and every id, site in (old system).sites {
+        repeater.after(plan).may_have_link(links.get(id) else site.details.link_hz)
+          and every other_id, other in (old system).sites {
+            id == other_id
+              or (links.get(id) else site.details.link_hz)
+                != (links.get(other_id) else other.details.link_hz)
+          }
+      })
+
+  claim system.is_on_the_air_as(old system)
+  claim if succeeds {
+    system.plan == plan and every id, site in system.sites {
+      (old system).sites.get(id) is some(was)
+        and site.plan.listed_link_hz == links.get(id)
+        and site.planned_link_hz() == (links.get(id) else was.details.link_hz)
+        and site.plan.ready
+          == (was.plan.ready
+            and (old system).plan == plan
+            and was.planned_link_hz() == site.planned_link_hz())
+    }
   }
 
+  _ = repeater_of(system)
+  if links.any((id, _) => not system.sites.has(id)) { fail Refusal.no_such_site }
+  is_same_plan = system.plan == plan
+  for id, edit site in system.sites { site = replanned(site, links.get(id), is_same_plan) }
   system.plan = plan
-  check_plan(system, repeater.after(plan))
+  check_plan(system)
 }
 
 pub fn drop_plan(edit system: System) {
+  claim succeeds == has_a_plan(old system)
+  claim system.is_on_the_air_as(old system)
+  claim if succeeds {
+    system.plan is none and every _, site in system.sites { site.plan == SitePlan {} }
+  }
+
   _ = plan_of(system)
   system.plan = none
   for _, edit site in system.sites { site.plan = SitePlan {} }
 }
 
 pub fn mark_site(edit system: System, id: Int, ready: Bool) {
+  claim succeeds == (has_a_plan(old system) and (old system).sites.has(id))
+  claim if succeeds and (old system).sites.get(id) is some(site) {
+    system.sites.get(id) == Site { ..site, plan: SitePlan { ..site.plan, ready } }
+  }
+
+  claim changes_only(old system, system, id)
+
   _ = plan_of(system)
   _ = site_of(system, id)
   system.sites[id].plan.ready = ready
@@ -198,11 +248,41 @@ pub fn mark_site(edit system: System, id: Int, ready: Bool) {
 
 // Puts the plan on the air, and removes it. Every site follows, whether or not it's ready.
 pub fn cut_over(edit system: System) {
+  claim succeeds
+    == (has_a_plan(old system)
+      and (old system).plan_is_lawful()
+      and every _, site in (old system).sites {
+        not site.details.enabled or not (old system).needs_retuning_after_cutover(site)
+      })
+
+  claim if succeeds { system.is_the_cutover_of(old system) }
+
+  // The visits aren't wasted: once every enabled site is ready, nothing else is in the way.
+  claim if (old system).is_valid()
+      and (old system).plan is not none
+      and (every _, site in (old system).sites { site.plan.ready or not site.details.enabled }) {
+    succeeds
+  }
+
+  // No hilltop goes deaf unnoticed: one that wasn't ready is set just as it was, or else it's
+  // disabled and needs retuning.
+  claim if succeeds and (old system).is_valid() {
+    every id, site in system.sites {
+      (old system).sites.get(id) is some(was)
+        and (was.plan.ready
+          or (site.details.needs_retuning and not site.details.enabled)
+          or (site.input_hz == was.input_hz
+            and site.offset_hz == was.offset_hz
+            and site.tone_hz == was.tone_hz
+            and site.details == was.details))
+    }
+  }
+
   was = repeater_of(system)
   repeater = was.after(plan_of(system))
 
   // Only an edit by hand could have made a saved plan unlawful.
-  check_plan(system, repeater)
+  check_plan(system)
   system.repeater = repeater
   system.plan = none
   for _, edit site in system.sites {
@@ -217,12 +297,20 @@ pub fn cut_over(edit system: System) {
   if in_the_way.min() is some(site_id) { fail Refusal.cutover_held_up(site_id) }
 }
 
+spec fn has_a_plan(system: System) -> Bool {
+  system.repeater is not none and system.plan is not none
+}
+
+spec fn moves_planned_link(site: Site, details: SiteDetails) -> Bool {
+  site.plan.listed_link_hz is none and details.link_hz != site.details.link_hz
+}
+
 spec fn has_another_enabled(system: System, id: Int) -> Bool {
   any other_id, other in system.sites { other_id != id and other.details.enabled }
 }
 
 spec fn changes_only(before: System, after: System, id: Int) -> Bool {
-  after.repeater == before.repeater and every other: Int {
+  after.repeater == before.repeater and after.plan == before.plan and every other: Int {
     other == id or after.sites.get(other) == before.sites.get(other)
   }
 }
@@ -248,6 +336,13 @@ fn following(repeater: Repeater, details: SiteDetails, plan: SitePlan) -> Site {
     tone_hz: repeater.tone_hz,
     plan,
   }
+}
+
+// A site keeps its mark if the pair and the tone are the same, and so is its own planned link.
+fn replanned(site: Site, listed_link_hz: Hertz?, is_same_plan: Bool) -> Site {
+  is_same_link = (listed_link_hz else site.details.link_hz) == site.planned_link_hz()
+  ready = site.plan.ready and is_same_plan and is_same_link
+  Site { ..copy site, plan: SitePlan { listed_link_hz, ready } }
 }
 
 fn check_repeater(repeater: Repeater) {
@@ -294,8 +389,11 @@ fn is_enabled_but_not_tuned(details: SiteDetails) -> Bool {
   details.enabled and details.needs_retuning
 }
 
-// Judges all of a plan, with no allowance for an old link. `planned` is the repeater after it.
-fn check_plan(system: System, planned: Repeater) {
+// Judges all of a plan, with no allowance for an old link.
+fn check_plan(system: System) {
+  claim succeeds == (has_a_plan(system) and system.plan_is_lawful())
+
+  planned = repeater_of(system).after(plan_of(system))
   check_repeater(planned)
   check_new_pair(system, planned, site => site.planned_link_hz())
   for id, site in system.sites {

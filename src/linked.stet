@@ -180,6 +180,64 @@ pub spec fn System.is_free_of_jamming(self) -> Bool {
   }
 }
 
+// ## The rules for a plan
+
+// Site `id`, or a new site if that's none, could have this planned link.
+pub spec fn System.plan_has_room_for(self, id: Int?, link_hz: Int) -> Bool {
+  plan = @plan else return true
+  link_hz != plan.output_hz
+    and link_hz != plan.output_hz + plan.offset_hz
+    and every other_id, other in @sites { other_id == id or other.planned_link_hz() != link_hz }
+}
+
+// The two differ in nothing but their part in the plan.
+pub spec fn Site.is_on_the_air_as(self, other: Site) -> Bool {
+  @details == other.details
+    and @county_key == other.county_key
+    and @input_hz == other.input_hz
+    and @offset_hz == other.offset_hz
+    and @tone_hz == other.tone_hz
+}
+
+pub spec fn System.is_on_the_air_as(self, other: System) -> Bool {
+  @repeater == other.repeater
+    and (every id, _ in other.sites { @sites.has(id) })
+    and every id, site in @sites {
+      other.sites.get(id) is some(was) and site.is_on_the_air_as(was)
+    }
+}
+
+pub spec fn Repeater.is_set_to(self, plan: Plan) -> Bool {
+  @output_hz == plan.output_hz and @offset_hz == plan.offset_hz and @tone_hz == plan.tone_hz
+}
+
+pub spec fn System.needs_retuning_after_cutover(self, site: Site) -> Bool {
+  plan = @plan else return false
+  repeater = @repeater else return false
+  if site.plan.ready { return false }
+  if not repeater.is_set_to(plan) or site.planned_link_hz() != site.details.link_hz { return true }
+  site.details.needs_retuning
+}
+
+// It has the same sites as `before`, with that system's plan on the air, and no plan of its own.
+pub spec fn System.is_the_cutover_of(self, before: System) -> Bool {
+  plan = before.plan else return false
+  repeater = @repeater else return false
+  repeater.is_set_to(plan)
+    and before.repeater?.name == repeater.name
+    and @plan is none
+    and (every id, _ in before.sites { @sites.has(id) })
+    and every id, site in @sites {
+      before.sites.get(id) is some(was)
+        and site.plan == SitePlan {}
+        and site.details == SiteDetails {
+          ..was.details,
+          link_hz: was.planned_link_hz(),
+          needs_retuning: before.needs_retuning_after_cutover(was),
+        }
+    }
+}
+
 // ## What the rules come to
 
 // The rules read the band plan from src/bands.stet, as the edits do. This repeats README.md's

@@ -49,8 +49,12 @@ fn keep_rules(edit system: System, change: pure fn(edit System) fails Refusal | 
   claim if succeeds and (old system).is_valid() { system.links_are_apart() }
   claim if succeeds and (old system).is_valid() { system.has_an_enabled_site() }
 
-  // Rule 6: a change is to the repeater or to one site, unless it adds or removes the whole system.
-  claim if succeeds and (old system).repeater is not none and system.repeater is not none {
+  // Rule 6: a change is to the repeater or to one site, unless it adds or removes the whole system,
+  // or is exactly the cutover of the plan that was saved.
+  claim if succeeds
+      and (old system).repeater is not none
+      and system.repeater is not none
+      and not system.is_the_cutover_of(old system) {
     if system.repeater == (old system).repeater {
       differ_in_one_site_at_most(old system, system)
     } else {
@@ -61,10 +65,12 @@ fn keep_rules(edit system: System, change: pure fn(edit System) fails Refusal | 
   // The quota, by README.md's number.
   claim if succeeds and (old system).sites.size <= 100 { system.sites.size <= 100 }
 
-  // Rule 8: a site that's added or changed has its county's key, whatever was stored before.
+  // Rule 8: a site that's added or changed has its county's key, whatever was stored before. Its
+  // part in the plan doesn't count as a change.
   claim if succeeds {
     every id, site in system.sites {
-      site.has_its_county_key() or (old system).sites.get(id) == site
+      site.has_its_county_key()
+        or ((old system).sites.get(id) is some(was) and site.is_on_the_air_as(was))
     }
   }
 
@@ -90,8 +96,26 @@ fn keep_rules(edit system: System, change: pure fn(edit System) fails Refusal | 
     }
   }
 
+  // Rule 14.
+  claim if succeeds and (old system).is_valid() { system.plan_is_lawful() }
+
+  // Rule 15: no change leaves a site ready if it also alters what's planned for that site.
+  claim if succeeds {
+    every id, site in system.sites {
+      if site.plan.ready {
+        system.plan == (old system).plan
+          and (old system).sites.get(id)?.planned_link_hz() == site.planned_link_hz()
+      }
+    }
+  }
+
   // Rule 16.
   claim if succeeds and (old system).is_valid() { system.enabled_sites_are_tuned() }
+
+  // Rule 17: a change that gives a system a plan, or a different one, alters nothing on the air.
+  claim if succeeds and system.plan is not none and system.plan != (old system).plan {
+    system.is_on_the_air_as(old system)
+  }
 
   change(edit system)
 }
