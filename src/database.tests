@@ -4,7 +4,7 @@ import sql
 import server/scenarios
 import server/test_db
 import ./main
-import ./scenes { admin, set_up_system, test_keys, with_server }
+import ./scenes { admin, plan_json, refusal, set_up_system, test_keys, with_server }
 
 with scenarios
 with Keys, keys.KeyChecks = test_keys()
@@ -50,6 +50,18 @@ test "a system that was given an unlisted tone by hand accepts only a change tha
     expect admin().get(path).body == before
 
     expect admin().patch(path, `{"tone_hz":103.5}`).status() == 200
+    expect admin().patch("{path}/sites/1", `{"antenna":"Whip"}`).status() == 200
+  })
+}
+
+test "a plan that was made unlawful by hand never goes on the air, and can be dropped" {
+  with_server(() => {
+    path = set_up_system([420_100_000])
+    _ = admin().put("{path}/plan", plan_json([]))
+    expect saves_by_hand("update site set listed_link_hz = 447200000, ready = true")
+    expect refusal(admin().post("{path}/plan/cutover", "")) == "409 link_on_repeater_pair"
+    expect admin().patch("{path}/sites/1", `{"antenna":"Whip"}`).status() == 500
+    expect admin().delete("{path}/plan").status() == 204
     expect admin().patch("{path}/sites/1", `{"antenna":"Whip"}`).status() == 200
   })
 }
