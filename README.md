@@ -2,7 +2,8 @@
 
 An HTTP service on Postgres that keeps a club's wide-area repeaters. A repeater and its voting
 receiver sites are edited as one record, so every site stays on the same input frequency, offset and
-access tone. Members search the systems, and the coordinator downloads a listing.
+access tone. A trustee can plan a new pair, and cut over when the sites are ready. Members search
+the systems, and the coordinator downloads a listing.
 
 ## Running it
 Build it with `stet build`, which writes tmp/main. It needs Postgres 14 or later, and makes its own
@@ -12,6 +13,9 @@ tables. ADMIN_TOKEN, of at least 16 bytes, signs in as a trustee.
     STET_MEMORY=512M DATABASE_URL=postgres://localhost/repeaters tmp/main &
 
 It listens on 127.0.0.1:8080, unless you set HOST or PORT. Set HOSTS to the names that it's called by.
+
+**To upgrade from a release without plans,** stop every old copy first. One that's still running
+would change links with no regard for a plan. It can't restart once the tables are upgraded.
 
 **Limit its memory** with STET_MEMORY, as above. Otherwise it may use all of the machine's or the
 container's. Each listing stays in memory until its client has read it, and 60 unread ones have held
@@ -36,14 +40,18 @@ The roles are `member`, `coordinator` and `trustee`, and each may do all that th
 | Route | Role | What it does |
 |-|-|-|
 | `GET /systems?band=&county=` | member | Lists the systems, by name, that are on that band and have a site in that county. Both are optional |
-| `GET /systems/:id` | member | Shows a system and its sites |
-| `GET /listing.csv` | coordinator | Downloads every site and its frequencies, in order of output |
+| `GET /systems/:id` | member | Shows a system, its sites and its `plan`, which is null if it has none |
+| `GET /listing.csv` | coordinator | Downloads every site and its frequencies, on the air and planned, in order of output |
 | `POST /systems` | trustee | Adds a system with its first sites |
 | `PATCH /systems/:id` | trustee | Changes any of `name`, `output_hz`, `offset_hz` and `tone_hz`. Every site follows |
 | `DELETE /systems/:id` | trustee | Removes a system and its sites |
 | `POST /systems/:id/sites` | trustee | Adds a site, which copies the shared settings. It's enabled unless `enabled` is false |
-| `PATCH /systems/:id/sites/:site_id` | trustee | Changes any of `location`, `county`, `antenna`, `link_path`, `link_hz` and `enabled` |
+| `PATCH /systems/:id/sites/:site_id` | trustee | Changes any of `location`, `county`, `antenna`, `link_path`, `link_hz`, `enabled` and `needs_retuning` |
 | `DELETE /systems/:id/sites/:site_id` | trustee | Removes a site |
+| `PUT /systems/:id/plan` | trustee | Sets or replaces the plan: `output_hz`, `offset_hz`, `tone_hz` and optionally `links` |
+| `DELETE /systems/:id/plan` | trustee | Drops the plan and its marks |
+| `PATCH /systems/:id/plan/sites/:site_id` | trustee | Sets whether a site is `ready` for the plan |
+| `POST /systems/:id/plan/cutover` | trustee | Puts the plan on the air, and removes it |
 | `POST /accounts` | trustee | Adds an account, and shows its token this once |
 | `GET /accounts`, `DELETE /accounts/:id` | trustee | Lists the accounts, or removes one and ends its token |
 | `GET /healthz` | anyone | Says whether the server is taking requests. It doesn't ask the database |
@@ -82,24 +90,60 @@ trustee mends them, which can be done one at a time. A link is judged only when 
 its `link_hz` gets a different value. The pair is compared with every link when the output or the
 offset does.
 
+## Plans
+A system may have one plan, which changes nothing on the air or in searches until its cutover.
+
+    api /systems/1/plan -X PUT --json '{"output_hz": 442200000, "offset_hz": 5000000,
+      "tone_hz": 67.0, "links": [{"site_id": 2, "link_hz": 420300000}]}'
+    api /systems/1/plan/sites/1 -X PATCH --json '{"ready": true}'
+    api /systems/1/sites/2 -X PATCH --json '{"enabled": false}'
+    api /systems/1/plan/cutover -X POST
+
+**What's planned.** A site that `links` doesn't list has whatever link it has on the air as its
+planned one. The planned pair, tone and links are judged together by the rules above, and not
+against those on the air, so two links can swap. An old link gets no allowance here. While there's a
+plan, a new site or a changed link that would make it unlawful gets 409 `clashes_with_plan`. A PATCH
+of the system leaves the plan alone. Without a plan, the last three of its routes get 404 `no_plan`.
+
+**Ready sites.** Every site begins not ready. It loses its mark when the planned pair, the planned
+tone or its own planned link gets a different value.
+
+**The cutover.** Every site follows, and none is enabled or disabled. `needs_retuning` becomes false
+for a ready site, and true for any other whose pair, tone or link changes. A request that would
+leave an enabled site needing retuning gets 409 `site_not_ready`, and a cutover's `error` gives the
+lowest such id. So mark that site, or disable it. Once it's retuned, PATCH it with
+`{"enabled": true, "needs_retuning": false}`.
+
+**The listing** ends with `needs_retuning`, `planned_output_hz`, `planned_offset_hz`,
+`planned_input_hz`, `planned_tone_hz`, `planned_link_hz` and `ready`. The last six are empty without
+a plan.
+
 ## How sure it is
-**Proved.** If a system keeps these five rules, it still does after any change that a route makes:
+**Proved.** If a system keeps these seven rules, it still does after any change that a route makes:
 - Every site has the repeater's offset, and an input of the output plus that offset.
 - Every site has the repeater's tone, which is in the tone table.
 - The offset is one that the table above allows on the output's band, and the input is in that band.
 - No two links share a frequency.
 - At least one site is enabled, unless the whole system is removed.
+- No enabled site needs retuning.
+- A plan's pair and tone are allowed, and its links are in the bands, apart, and off its pair.
 
 So some enabled site always listens on the repeater's input with its tone, and no site's input is
 the repeater's output. These are proved too:
 - No change puts a link on its repeater's input or output, or either of those on a link. One that's
   there already can stay only while both it and the pair are unchanged.
 - No change gives a link a frequency at or below 1300 MHz that's outside the seven bands.
-- Apart from adding or removing a whole system, each edit that a route saves changes either the
-  repeater or one site's own details, and never both. No route takes a system past 100 sites.
-- A site that a route adds or changes gets the search key of the county that it now has.
+- Apart from adding or removing a whole system, each edit that a route saves is exactly the cutover
+  of the saved plan, or else changes either the repeater or one site's own details, and never both.
+  No route takes a system past 100 sites.
+- No change leaves a site ready if it alters the planned pair, the planned tone or that site's
+  planned link. Setting, marking or dropping a plan alters nothing on the air.
+- In a system that keeps the seven rules, a plan's cutover succeeds if every enabled site is ready.
+  After it, a site that wasn't ready is set just as it was, or else is disabled and needs retuning.
+- A site that a route adds, or changes in more than its part of the plan, gets the search key of the
+  county that it now has.
 - Each edit in src/edits.stet does what it's asked, and is refused only if it would break one of the
-  five rules or a rule under Links, would pass 100 sites, or names something that isn't there.
+  seven rules or a rule under Links, would pass 100 sites, or names something that isn't there.
 - Every route that saves is declared as a trustee's, and every route but `GET /healthz` as needing a
   token.
 - Every write is in a transaction that has first asked whether its trustee's account is still there.
@@ -109,21 +153,23 @@ apart from its migrations and the server library's own records, such as idempote
 
 **Where the proofs stop.** They're about one system in memory, between loading and saving it. They
 don't say that a route saves just one edit, that it picks the edit, the system or the site that its
-request names, or that a token has the right role. The proofs of the five rules say nothing of a
+request names, or that a token has the right role. The proofs of the seven rules say nothing of a
 system that was already broken by hand.
 
-**Checked at run time.** The five rules are tested again before each save. Editing the tables by
+**Checked at run time.** The seven rules are tested again before each save. Editing the tables by
 hand isn't supported, but Postgres refuses an edit that puts a site out of step, shares a link
-frequency, leaves no site enabled, or parts a county in printable ASCII from its search key. It
-doesn't know the band plan, the tone table, the rules under Links, the limits on a text or a
-frequency, or the key of any other county, such as Doña Ana.
+frequency, leaves no site enabled, leaves an enabled one needing retuning, or parts a county in
+printable ASCII from its search key. It doesn't know the band plan, the tone table, the rules under
+Links or for a plan and its marks, the limits on a text or a frequency, or the key of any other
+county, such as Doña Ana.
 
 **Only tested.**
 - The 50 tones, against a second listing.
 - Reading requests, merging a PATCH, replies, searches and the listing, which are compared with a
   plain list of systems on generated requests.
-- Which status and code a refusal gets, and which site it names.
-- That a system saved before the rules for links is still shown, found, listed and removed.
+- Which status and code a refusal gets, which site it names, and that no plan lists a site twice.
+- That a system saved before the rules for links is still shown, found, listed and removed, and that
+  the upgrade leaves it with no plan and no site that needs retuning.
 - That the listing marks a text that a spreadsheet would run, or would take for a number or for a
   date in figures. A date or a time with letters, such as May 5, isn't marked.
 - Signing in, roles, and refusing to start without an ADMIN_TOKEN of 16 bytes.

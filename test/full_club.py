@@ -124,7 +124,8 @@ def cut_over(full):
     assert [each["input_hz"] for each in sites] == [1_270_000_000] * SITES
     assert [each["id"] for each in sites if each["needs_retuning"]] == [snowed_in]
 
-    expect(200, "PUT", f"{path}/plan", {"output_hz": 442_500_000, "offset_hz": 5_000_000, "tone_hz": 67})
+    plan = {"output_hz": 442_500_000, "offset_hz": 5_000_000, "tone_hz": 67.0}
+    expect(200, "PUT", f"{path}/plan", plan)
     moved = {"link_hz": 447_500_000}
     assert b"clashes_with_plan" in expect(409, "PATCH", f"{path}/sites/{ids[-1]}", moved)
     expect(204, "DELETE", f"{path}/plan")
