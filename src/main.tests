@@ -83,7 +83,7 @@ test "each route asks for its role" {
   access_test.run(with_server, set_up_people, [:shared("/*")])
 }
 
-// Each seed takes about 6 s, so a thorough run has 16 of the 128.
+// Each seed takes about 18 s, so a thorough run has 16 of the 128.
 type Seed = request_search.Seed where it < 16
 
 test "no request panics, gets a 500 or breaks a rule" (seed: Seed) {
