@@ -24,9 +24,12 @@ None.
 14. A saved plan stays lawful, whatever changes afterwards, so only a site that isn't ready can hold
     up its cutover. Its pair, tone and links keep rules 2 to 4, 11 and 12 among themselves, with no
     allowance for an old link.
-15. A site is ready only for the pair, tone and link that it was marked for.
+15. A site is ready only for the pair, tone and link that it was marked for. A mark that's sent with
+    a new planned link is for that link.
 16. No enabled site needs retuning.
 17. A plan changes nothing on the air until its cutover, which enables and disables no site.
+18. A PATCH of a site's part in the plan changes nothing about any other site. If it's refused, it
+    saves neither the link nor the mark.
 
 ## Other rules
 - The band plan is README.md's table, which has the usual offsets in the United States, and no odd
@@ -52,8 +55,10 @@ None.
 - A plan may be the same as what's on the air. Its cutover then only clears `needs_retuning` for the
   ready sites, and removes the plan.
 - A PATCH of the system's pair or tone, or of a site's link, doesn't set `needs_retuning`.
-- The plan's routes give 404 `no_such_system` for a system that isn't there. A mark without `ready`
-  gets 400.
+- A PATCH that gives a ready site a different planned link clears its mark, unless it also sends
+  `"ready": true`. Any other field that a PATCH leaves out keeps its value, but here rule 15 wins.
+- The plan's routes give 404 `no_such_system` for a system that isn't there. A PATCH of a site's
+  part in the plan with neither `link_hz` nor `ready` gets 400, even if there's no such plan.
 - A county matches by its whole name, ignoring case, spaces at either end, and whether an accent
   was typed apart from its letter.
 - A system's or a site's text can't be blank. An account's name can be, if it isn't empty.
