@@ -233,6 +233,13 @@ pub fn drop_plan(edit system: System) {
   for _, edit site in system.sites { site.plan = SitePlan {} }
 }
 
+// Lists a planned link for one site, or takes the site off the list if `listed_link_hz` is none.
+pub fn set_planned_link(edit system: System, id: Int, listed_link_hz: Hertz?) {
+  _ = plan_of(system)
+  system.sites[id] = replanned(site_of(system, id), listed_link_hz, is_same_plan: true)
+  check_plan(system)
+}
+
 pub fn mark_site(edit system: System, id: Int, ready: Bool) {
   claim succeeds == (has_a_plan(old system) and (old system).sites.has(id))
   claim if succeeds and (old system).sites.get(id) is some(site) {

@@ -64,7 +64,7 @@ fn set_up_people(name: Str) -> Customer {
   )
   _ = trustee.put("/systems/{id}/plan", plan_json([(site_id, 420_400_000)]))
   _ = trustee.patch("/systems/{id}/sites/{site_id}", `{"link_hz":420600000}`)
-  _ = trustee.patch("/systems/{id}/plan/sites/{site_id}", `{"ready":true}`)
+  _ = trustee.patch("/systems/{id}/plan/sites/{site_id}", `{"link_hz":420700000,"ready":true}`)
   Customer {
     people: [trustee, coordinator, member],
     refused: [

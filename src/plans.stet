@@ -1,4 +1,5 @@
 // The routes that plan a system's new pair, and cut over to it.
+import error
 import format { Flat }
 import json { Json }
 import server/db { Tx }
@@ -14,7 +15,7 @@ import ./views { SystemView }
 pub fn add_routes(edit router: http.Router<Text>) {
   router.change("PUT /systems/:id/plan", set_plan)
   router.change("DELETE /systems/:id/plan", drop_plan)
-  router.change("PATCH /systems/:id/plan/sites/:site_id", mark_site)
+  router.change("PATCH /systems/:id/plan/sites/:site_id", change_site_plan)
   router.change("POST /systems/:id/plan/cutover", cut_over)
 }
 
@@ -37,11 +38,25 @@ fn drop_plan(trustee: Trustee, edit tx: Tx, id: Int) {
   _ = stored.update(trustee, edit tx, id, system => edits.drop_plan(edit system))
 }
 
-data Mark is Json { ready: Bool }
+// A field that's left out is none. A null `link_hz` is `some(none)`, and a null `ready` is refused.
+data SitePlanPatch { link_hz: Hertz??, ready: Bool? }
+SitePlanPatch is Json { null_is_none = false }
 
-fn mark_site(trustee: Trustee, edit tx: Tx, id: Int, site_id: Int, mark: Mark) -> SystemView {
+fn change_site_plan(
+  trustee: Trustee,
+  edit tx: Tx,
+  id: Int,
+  site_id: Int,
+  patch: SitePlanPatch,
+) -> SystemView {
+  if patch.link_hz is none and patch.ready is none {
+    fail error.bad_request("send link_hz, ready or both")
+  }
+
   saved = stored.update(trustee, edit tx, id, system => {
-    edits.mark_site(edit system, site_id, mark.ready)
+    // A new link clears the site's mark, so a mark that's sent with one has to come after it.
+    if patch.link_hz is some(link_hz) { edits.set_planned_link(edit system, site_id, link_hz) }
+    if patch.ready is some(ready) { edits.mark_site(edit system, site_id, ready) }
   })
 
   views.of_system(id, saved)

@@ -53,9 +53,9 @@ fn move_link(site_id: Int, link_hz: Int) -> Reply {
   change_site(site_id, "\{\"link_hz\":{link_hz}\}")
 }
 
-fn mark(site_id: Int, ready: Bool = true) -> Reply {
-  admin().patch("/systems/1/plan/sites/{site_id}", "\{\"ready\":{ready}\}")
-}
+fn send(site_id: Int, body: Str) -> Reply { admin().patch("/systems/1/plan/sites/{site_id}", body) }
+
+fn mark(site_id: Int, ready: Bool = true) -> Reply { send(site_id, "\{\"ready\":{ready}\}") }
 
 fn plan_and_mark(body: Str, site_ids: [Int]) {
   expect put_plan(body).status() == 200
@@ -244,7 +244,7 @@ test "a site is marked and unmarked by itself, and only while there's a plan" {
     expect refusal(mark(4)) == "404 no_such_site"
     expect refusal(admin().patch("/systems/9/plan/sites/1", `{"ready":true}`))
       == "404 no_such_system"
-    for body in [`{}`, `{"ready":null}`, `{"ready":"yes"}`, `{"ready":true,"link_hz":420400000}`] {
+    for body in [`{}`, `{"ready":null}`, `{"ready":"yes"}`, `{"ready":true,"enabled":false}`] {
       expect admin().patch("/systems/1/plan/sites/1", body).status() == 400
     }
 
@@ -329,6 +329,152 @@ test "the listing shows a plan and its marks, and keeps the order of what's on t
     expect put_plan(plan_json([], 146_940_000, -600_000)).status() == 200
     expect change_site(c, `{"needs_retuning":true}`).status() == 200
     expect row_endings()[3] == "420300000,no,yes,146940000,-600000,146340000,67.0,420300000,no"
+  })
+}
+
+// ## One site's planned link
+
+fn plan_link(site_id: Int, link_hz: Int) -> Reply { send(site_id, "\{\"link_hz\":{link_hz}\}") }
+fn unlist(site_id: Int) -> Reply { send(site_id, `{"link_hz":null}`) }
+
+test "one site's planned link is changed by itself, until a PUT replaces the list" {
+  with_three_sites(() => {
+    plan_and_mark(plan_p(), [b])
+    before = shown().body
+    changed = plan_link(a, 420_400_000)
+    expect changed.status() == 200 and changed.body == shown().body
+    expect changed.body
+      == before.replace(`"site_id":1,"link_hz":420100000`, `"site_id":1,"link_hz":420400000`)
+    expect planned_links() == "420400000 420200000 420300000" and marks() == "false true false"
+    expect row_endings()[0] == "420100000,yes,no,442200000,5000000,447200000,67.0,420400000,no"
+    expect put_plan(plan_p()).body == before
+  })
+}
+
+test "a planned link is judged as a PUT would judge it, and a refusal saves neither field" {
+  was_ready = each(false, true)
+  with_three_sites(() => {
+    plan_and_mark(plan_p(), [])
+    before = mark(a, was_ready).body
+    for (link_hz, expected) in [
+      (420_200_000, "409 link_frequency_taken"),
+      (420_300_000, "409 link_frequency_taken"),
+      (442_200_000, "409 link_on_repeater_pair"),
+      (447_200_000, "409 link_on_repeater_pair"),
+      (420, "422 link_in_no_band"),
+    ] {
+      expect refusal(put_plan(plan_json([(a, link_hz), (b, 420_200_000)]))) == expected
+      expect refusal(plan_link(a, link_hz)) == expected
+      expect refusal(send(a, "\{\"link_hz\":{link_hz},\"ready\":{not was_ready}\}")) == expected
+      expect shown().body == before
+    }
+
+    expect plan_link(a, 444_100_000).status() == 200
+  })
+}
+
+test "a number lists a site, even if it's the link on the air, and null takes it off the list" {
+  with_three_sites(() => {
+    plan_and_mark(plan_p(), [])
+    expect plan_link(a, 420_100_000).status() == 200 and move_link(a, 420_150_000).status() == 200
+    expect planned_links() == "420100000 420200000 420300000"
+
+    unlisted = unlist(a)
+    expect unlisted.status() == 200 and planned_links() == "420150000 420200000 420300000"
+    again = unlist(a)
+    expect again.status() == 200 and again.body == unlisted.body
+    expect move_link(a, 420_175_000).status() == 200
+    expect planned_links() == "420175000 420200000 420300000"
+  })
+}
+
+test "a site stays listed if its link on the air wouldn't suit the plan" {
+  with_three_sites(() => {
+    plan_and_mark(plan_p(), [])
+    expect refusal(unlist(b)) == "409 link_on_repeater_pair"
+    expect planned_links() == "420100000 420200000 420300000"
+
+    expect plan_link(a, 420_400_000).status() == 200 and plan_link(c, 420_100_000).status() == 200
+    expect refusal(unlist(a)) == "409 link_frequency_taken"
+    expect planned_links() == "420400000 420200000 420100000"
+  })
+}
+
+test "an old link can't come back into a plan by its site leaving the list" {
+  with_old_system(() => {
+    mended = [1, 2, 3].map(id => (id, 420_000_000 + id * 100_000))
+    before = put_plan(plan_json(mended, 444_100_000)).body
+    expect refusal(unlist(1)) == "409 link_on_repeater_pair"
+    expect refusal(unlist(3)) == "422 link_in_no_band"
+    expect refusal(plan_link(3, 420)) == "422 link_in_no_band"
+    expect shown().body == before
+  })
+}
+
+test "a link and a mark are sent together, and the cutover uses that link" {
+  with_three_sites(() => {
+    plan_and_mark(plan_p(), [])
+    expect send(a, `{"link_hz":420400000,"ready":true}`).status() == 200
+    expect marks() == "true false false"
+    expect mark(b).status() == 200 and planned_links() == "420400000 420200000 420300000"
+    expect post_cutover().status() == 200
+    expect column("sites", "link_hz") == "420400000 420200000 420300000"
+    expect retuning() == "false false true"
+  })
+}
+
+test "a ready site loses its mark just when its planned link changes, unless it's marked again" {
+  with_three_sites(() => {
+    plan_and_mark(plan_p(), [a, b, c])
+    for (body, is_ready) in [
+      (`{"link_hz":null}`, true),
+      (`{"link_hz":420100000}`, true),
+      (`{"link_hz":null}`, true),
+      (`{"link_hz":420100000,"ready":false}`, false),
+      (`{"link_hz":420400000,"ready":true}`, true),
+      (`{"link_hz":420400000}`, true),
+      (`{"link_hz":420500000,"ready":true}`, true),
+      (`{"link_hz":null}`, false),
+      (`{"link_hz":420400000}`, false),
+      (`{"link_hz":null,"ready":true}`, true),
+      (`{"link_hz":420400000}`, false),
+    ] {
+      expect send(a, body).status() == 200 and marks() == "{is_ready} true true"
+    }
+
+    expect_to_be_held_up_by(a)
+  })
+}
+
+test "a planned link has to be well formed, from a trustee, and for a site in a plan" {
+  with_three_sites(() => {
+    _ = set_up_system([420_100_000])
+    before = put_plan(plan_p()).body
+    for body in [
+      `{}`,
+      `{"link_hz":0}`,
+      `{"link_hz":420400000,"ready":null}`,
+      `{"link_hz":"420400000"}`,
+      `{"link_hz":9223372036854775807}`,
+    ] {
+      expect send(a, body).status() == 400
+    }
+
+    body = `{"link_hz":420400000}`
+    for client in [enroll("mel", "member"), enroll("cora", "coordinator")] {
+      expect client.patch("/systems/1/plan/sites/1", body).status() == 403
+    }
+
+    expect refusal(send(4, body)) == "404 no_such_site"
+    expect refusal(admin().patch("/systems/9/plan/sites/1", body)) == "404 no_such_system"
+    expect shown().body == before
+
+    expect admin().delete("/systems/1/plan").status() == 204
+    for reply in [send(a, body), unlist(a), send(4, body)] {
+      expect refusal(reply) == "404 no_plan"
+    }
+
+    expect send(a, `{}`).status() == 400
   })
 }
 
