@@ -74,6 +74,7 @@ type Action =
   | set_plan(Pick, Pair, Tone, ListedLinks)
   | drop_plan(Pick)
   | mark(Pick, Pick, Bool)
+  | plan_link(Pick, Pick, Link?, Bool?)  // With no Link, it takes the site off the list.
   | cut_over(Pick)
   | crash
 
@@ -364,6 +365,29 @@ fn mark(edit system: System, at: Int, ready: Bool) {
   expect reply.status() == 200 and reply.body == system.json()
 }
 
+fn plan_link(edit system: System, at: Int, link: Link?, ready: Bool?) {
+  site = system.sites[at]
+  var members: List<Text> = [link?.member() else `"link_hz":null`]
+  if ready is some(is_ready) { members.push("\"ready\":{is_ready}") }
+  reply = admin().patch("/systems/{system.id}/plan/sites/{site.id}", object(members))
+
+  var wanted = copy system
+  edit plan = wanted.plan else return expect_no_plan(reply)
+  if link is some(listed) {
+    plan.listed[site.id] = listed
+  } else {
+    _ = plan.listed.swap_remove(site.id)
+  }
+
+  if ready == true { plan.marks[site.id] = plan.tuning(site) }
+  if ready == false { _ = plan.marks.swap_remove(site.id) }
+  if not was_accepted_unless(wanted.plan_problems(), reply, 200) { return }
+
+  system = wanted
+  system.forget_stale_marks()
+  expect reply.body == system.json()
+}
+
 fn cut_over(edit system: System) {
   reply = admin().post("/systems/{system.id}/plan/cutover", "")
   plan = system.plan else return expect_no_plan(reply)
@@ -415,6 +439,10 @@ fn act(edit club: List<System>, action: Action) {
     :mark(pick, site_pick, ready) => {
       edit system = club[pick % club.size]
       mark(edit system, site_pick % system.sites.size, ready)
+    }
+    :plan_link(pick, site_pick, link, ready) => {
+      edit system = club[pick % club.size]
+      plan_link(edit system, site_pick % system.sites.size, link, ready)
     }
     :cut_over(pick) => cut_over(edit club[pick % club.size])
     :crash => {
@@ -500,8 +528,12 @@ test "the server agrees with the list on each kind of action" {
     :cut_over(1),
     :mark(1, 2, false),
     :set_plan(2, :on_70cm, :usual, []),
+    :plan_link(2, 0, some(:second), true),
+    :plan_link(2, 0, some(:third), true),
+    :plan_link(2, 0, none, none),
     :drop_plan(2),
     :drop_plan(2),
+    :plan_link(2, 0, none, false),
     :crash,
     :remove_site(1, 0),
     :remove_system(2),
@@ -518,5 +550,9 @@ test "the server agrees with the list on each link, in an old system and in a ne
     :change_system(1, some(:old_pair), none),
     :change_site(0, 0, SitePatch { county: some(:pierce), link }),
     :change_system(0, some(:old_reversed), none),
+    :set_plan(0, :old_pair, :usual, [(0, :first), (1, :second), (2, :third)]),
+    :mark(0, 0, true),
+    :plan_link(0, 0, link, none),
+    :plan_link(0, 0, none, true),
   ])
 }
