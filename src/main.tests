@@ -148,6 +148,25 @@ test "when a plan and a link ask for one frequency at once, one gets it" {
   })
 }
 
+test "when several sites ask for one planned link at once, one gets it, and only that is marked" {
+  with_server(() => {
+    path = set_up_system([420_100_000, 420_200_000, 420_300_000])
+    expect admin().put("{path}/plan", plan_json([])).status() == 200
+    statuses = at_once(3, at => match at {
+      2 => admin().patch("{path}/sites/3", `{"link_hz":420400000}`).status()
+      else =>
+        admin().patch("{path}/plan/sites/{at + 1}", `{"link_hz":420400000,"ready":true}`).status()
+    })
+
+    expect statuses.sorted() == [200, 409, 409]
+    now = admin().get(path)
+    for at, status in statuses {
+      expect (now.int_at("plan.sites.{at}.link_hz") == 420_400_000) == (status == 200)
+      expect now.json_at("plan.sites.{at}.ready") == "{status == 200 and at != 2}"
+    }
+  })
+}
+
 test "a new pair, a new tone and a new site that come at once are all kept, and agree" {
   with_server(() => {
     path = set_up_system([420_100_000])
@@ -223,6 +242,20 @@ test "a cutover that races a new plan never puts on the air what the sites weren
     expect statuses == [200, 200] or statuses == [409, 200]
     expect now.json_at("tone_hz") == if statuses[0] == 200 { "67.0" } else { "100.0" }
     expect now.json_at("plan.tone_hz") == "71.9" and not now.contains(`"ready":true`)
+  })
+}
+
+test "a cutover that races a new planned link never puts that link on the air" {
+  with_server(() => {
+    set_up_cutover()
+    statuses = at_once(2, at => match at {
+      0 => admin().post("/systems/1/plan/cutover", "").status()
+      else => admin().patch("/systems/1/plan/sites/1", `{"link_hz":420400000}`).status()
+    })
+
+    expect statuses == [200, 404] or statuses == [409, 200]
+    expect admin().get("/systems/1").int_at("sites.0.link_hz")
+      == if statuses[0] == 200 { 420_200_000 } else { 420_100_000 }
   })
 }
 
@@ -320,6 +353,19 @@ test "whatever fails during a change of pair, the system is all old or all new" 
     reply = simulate(() => admin().patch(path, `{"output_hz":146820000}`))
     now = admin().get(path).body
     expect now == after or (now == before and reply.end is not :status(200))
+  })
+}
+
+test "whatever fails as a planned link is sent with a mark, both are saved or neither is" {
+  set_time_limit(5m)
+  with_server(() => {
+    path = set_up_system([420_100_000])
+    before = admin().put("{path}/plan", plan_json([])).body
+    after = before.replace(`420100000,"ready":false`, `420400000,"ready":true`)
+    reply =
+      simulate(() => admin().patch("{path}/plan/sites/1", `{"link_hz":420400000,"ready":true}`))
+    now = admin().get(path).body
+    expect after != before and (now == after or (now == before and reply.end is not :status(200)))
   })
 }
 

@@ -131,6 +131,25 @@ def cut_over(full):
     expect(204, "DELETE", f"{path}/plan")
 
 
+def replan(full):
+    """Gives each site a new planned link and a mark, all at once, and then unlists each."""
+    path = f"/systems/{full['id']}"
+    plan = {"output_hz": 442_500_000, "offset_hz": 5_000_000, "tone_hz": 67.0}
+    before = json.loads(expect(200, "PUT", f"{path}/plan", plan))
+    paths = [f"{path}/plan/sites/{each['id']}" for each in before["sites"]]
+    bodies = [{"link_hz": 903_000_000 + 25_000 * n, "ready": True} for n in range(SITES)]
+    with ThreadPoolExecutor(8) as pool:
+        list(pool.map(lambda target, body: expect(200, "PATCH", target, body), paths, bodies))
+
+    assert b"link_frequency_taken" in expect(409, "PATCH", paths[-1], bodies[-2])
+    planned = json.loads(expect(200, "GET", path))["plan"]["sites"]
+    assert [{"link_hz": each["link_hz"], "ready": each["ready"]} for each in planned] == bodies
+
+    for target in paths:
+        expect(200, "PATCH", target, {"link_hz": None})
+    assert json.loads(expect(200, "GET", path)) == before
+
+
 def search():
     path = f"/systems?band=2m&county={urllib.parse.quote(LONGEST)}"
     first = json.loads(expect(200, "GET", path))
@@ -164,6 +183,7 @@ try:
     timed(search)
     timed(download)
     timed(cut_over, full)
+    timed(replan, full)
     expect(204, "DELETE", f"/systems/{full['id']}")
     expect(201, "POST", "/systems", system(1))
 finally:
