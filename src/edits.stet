@@ -235,6 +235,29 @@ pub fn drop_plan(edit system: System) {
 
 // Lists a planned link for one site, or takes the site off the list if `listed_link_hz` is none.
 pub fn set_planned_link(edit system: System, id: Int, listed_link_hz: Hertz?) {
+  claim succeeds
+    == (has_a_plan(old system) and (old system).sites.has(id) and system.plan_is_lawful())
+
+  // In a lawful plan, only the planned link that results can be in the way.
+  claim if (old system).plan_is_lawful() {
+    succeeds
+      == (has_a_plan(old system)
+        and (old system).sites.get(id) is some(site)
+        and linked.is_in_a_link_band(listed_link_hz else site.details.link_hz)
+        and (old system).plan_has_room_for(id, listed_link_hz else site.details.link_hz))
+  }
+
+  claim if succeeds {
+    (old system).sites.get(id) is some(was)
+      and system.sites.get(id) is some(site)
+      and site.plan.listed_link_hz == listed_link_hz
+      and site.planned_link_hz() == (listed_link_hz else was.details.link_hz)
+      and site.plan.ready == (was.plan.ready and was.planned_link_hz() == site.planned_link_hz())
+  }
+
+  claim system.is_on_the_air_as(old system)
+  claim changes_only(old system, system, id)
+
   _ = plan_of(system)
   system.sites[id] = replanned(site_of(system, id), listed_link_hz, is_same_plan: true)
   check_plan(system)
@@ -247,6 +270,7 @@ pub fn mark_site(edit system: System, id: Int, ready: Bool) {
   }
 
   claim changes_only(old system, system, id)
+  claim if (old system).plan_is_lawful() { system.plan_is_lawful() }
 
   _ = plan_of(system)
   _ = site_of(system, id)

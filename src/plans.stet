@@ -53,10 +53,9 @@ fn change_site_plan(
     fail error.bad_request("send link_hz, ready or both")
   }
 
-  saved = stored.update(trustee, edit tx, id, system => {
-    // A new link clears the site's mark, so a mark that's sent with one has to come after it.
+  mark = patch.ready.map(ready => stored.Mark { site_id, ready })
+  saved = stored.update(trustee, edit tx, id, mark, system => {
     if patch.link_hz is some(link_hz) { edits.set_planned_link(edit system, site_id, link_hz) }
-    if patch.ready is some(ready) { edits.mark_site(edit system, site_id, ready) }
   })
 
   views.of_system(id, saved)

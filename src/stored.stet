@@ -9,24 +9,29 @@ import ./access { Member, Trustee }
 import ./edits { Refusal }
 import ./linked { Plan, Repeater, Site, System }
 
+// A trustee's word on whether a site is ready.
+pub data Mark { site_id: Int, ready: Bool }
+
 // Locks the system, calls `change` on it, and saves the difference. Returns the system as it's now
 // stored. A system that doesn't exist is given as an empty one, so this also creates and deletes.
+// Only `mark` can make a site ready. It's applied last, so it's for what `change` leaves planned.
 pub fn update(
   trustee: Trustee,
   edit tx: Tx,
   id: Int,
+  mark: Mark? = none,
   change: pure fn(edit System) fails Refusal | error.Error,
 ) -> System {
   access.hold_account(trustee, edit tx)
   key = db_group.key(["{id}"])
   (_, saved) = db_group.update(edit tx, key, System {}, tables_of, System.is_valid, system => {
     // `keep_rules` gets what was loaded and leaves what's saved, so no edit goes around its claims.
-    claim before keep_rules(given, _) { given == old system }
+    claim before keep_rules(given, given_mark, _) { given == old system and given_mark == mark }
     claim if succeeds {
-      any keep_rules(kept, _) returned _ { kept == system }
+      any keep_rules(kept, _, _) returned _ { kept == system }
     }
 
-    keep_rules(edit system, change)
+    keep_rules(edit system, mark, change)
   }) catch Refusal(refusal) {
     fail error_for(refusal)
   }
@@ -42,7 +47,11 @@ fn tables_of(edit system: System, edit tables: db_group.Tables) {
 
 // These claims are proved for each change that the program passes, so a new route that could break
 // one doesn't get past the prover. The first five are rules 1 to 5 of NOTES.md.
-fn keep_rules(edit system: System, change: pure fn(edit System) fails Refusal | error.Error) {
+fn keep_rules(
+  edit system: System,
+  mark: Mark?,
+  change: pure fn(edit System) fails Refusal | error.Error,
+) {
   claim if succeeds and (old system).is_valid() { system.sites_share_the_input() }
   claim if succeeds and (old system).is_valid() { system.sites_share_a_standard_tone() }
   claim if succeeds and (old system).is_valid() { system.follows_the_band_plan() }
@@ -99,14 +108,21 @@ fn keep_rules(edit system: System, change: pure fn(edit System) fails Refusal | 
   // Rule 14.
   claim if succeeds and (old system).is_valid() { system.plan_is_lawful() }
 
-  // Rule 15: no change leaves a site ready if it also alters what's planned for that site.
+  // Rule 15: unless a site is being marked, it's ready only if it already was, for the same plan.
   claim if succeeds {
     every id, site in system.sites {
       if site.plan.ready {
-        system.plan == (old system).plan
-          and (old system).sites.get(id)?.planned_link_hz() == site.planned_link_hz()
+        mark == Mark { site_id: id, ready: true }
+          or ((old system).sites.get(id) is some(was)
+            and was.plan.ready
+            and system.plan == (old system).plan
+            and was.planned_link_hz() == site.planned_link_hz())
       }
     }
+  }
+
+  claim if succeeds and mark is some(given) {
+    system.sites.get(given.site_id)?.plan.ready == given.ready
   }
 
   // Rule 16.
@@ -117,7 +133,19 @@ fn keep_rules(edit system: System, change: pure fn(edit System) fails Refusal | 
     system.is_on_the_air_as(old system)
   }
 
+  // Nor does one that alters what a plan lists for a site, unless it ends the plan.
+  claim if succeeds and system.plan is not none {
+    every id, site in system.sites {
+      if (old system).sites.get(id) is some(was)
+          and site.plan.listed_link_hz != was.plan.listed_link_hz {
+        system.is_on_the_air_as(old system)
+      }
+    }
+  }
+
   change(edit system)
+  prove if (old system).is_valid() { system.plan_is_lawful() }
+  if mark is some(given) { edits.mark_site(edit system, given.site_id, given.ready) }
 }
 
 // This is false of a site that only one of the two has.
