@@ -72,7 +72,8 @@ None.
 - A system that was given an unlisted tone or pair by hand refuses every change that doesn't mend or
   remove it, with 500 if the change is to a site.
 - A plan that was made unlawful by hand can't be cut over. Its system gets 500 for any other change,
-  until the plan is mended, replaced or dropped.
+  until the plan is mended, replaced or dropped. But a planned link that doesn't mend it is refused
+  as a PUT would be.
 - A text or a frequency that's put outside its limits by hand, such as an empty antenna, has to be
   mended by hand. Until then its system gets 500, even for a DELETE. So does the whole listing if
   it's a site's, and any search that finds the system if it's the repeater's.

@@ -50,7 +50,7 @@ The roles are `member`, `coordinator` and `trustee`, and each may do all that th
 | `DELETE /systems/:id/sites/:site_id` | trustee | Removes a site |
 | `PUT /systems/:id/plan` | trustee | Sets or replaces the plan: `output_hz`, `offset_hz`, `tone_hz` and optionally `links` |
 | `DELETE /systems/:id/plan` | trustee | Drops the plan and its marks |
-| `PATCH /systems/:id/plan/sites/:site_id` | trustee | Sets whether a site is `ready` for the plan |
+| `PATCH /systems/:id/plan/sites/:site_id` | trustee | Changes a site's planned `link_hz`, whether it's `ready` for the plan, or both |
 | `POST /systems/:id/plan/cutover` | trustee | Puts the plan on the air, and removes it |
 | `POST /accounts` | trustee | Adds an account, and shows its token this once |
 | `GET /accounts`, `DELETE /accounts/:id` | trustee | Lists the accounts, or removes one and ends its token |
@@ -95,6 +95,7 @@ A system may have one plan, which changes nothing on the air or in searches unti
 
     api /systems/1/plan -X PUT --json '{"output_hz": 442200000, "offset_hz": 5000000,
       "tone_hz": 67.0, "links": [{"site_id": 2, "link_hz": 420300000}]}'
+    api /systems/1/plan/sites/2 -X PATCH --json '{"link_hz": 420400000}'
     api /systems/1/plan/sites/1 -X PATCH --json '{"ready": true}'
     api /systems/1/sites/2 -X PATCH --json '{"enabled": false}'
     api /systems/1/plan/cutover -X POST
@@ -105,8 +106,14 @@ against those on the air, so two links can swap. An old link gets no allowance h
 plan, a new site or a changed link that would make it unlawful gets 409 `clashes_with_plan`. A PATCH
 of the system leaves the plan alone. Without a plan, the last three of its routes get 404 `no_plan`.
 
+**One site's planned link.** PATCH the site in the plan with a `link_hz` to list it, even on the
+link that it has on the air, or with null to take it off the list. The planned link that results is
+judged as a PUT would judge it, and a refusal saves neither it nor a `ready` beside it. A later PUT
+still replaces the whole list.
+
 **Ready sites.** Every site begins not ready. It loses its mark when the planned pair, the planned
-tone or its own planned link gets a different value.
+tone or its own planned link gets a different value, even by a PATCH that leaves `ready` out. If
+it's already set for its new link, send `"ready": true` with that link.
 
 **The cutover.** Every site follows, and none is enabled or disabled. `needs_retuning` becomes false
 for a ready site, and true for any other whose pair, tone or link changes. A request that would
@@ -136,8 +143,9 @@ the repeater's output. These are proved too:
 - Apart from adding or removing a whole system, each edit that a route saves is exactly the cutover
   of the saved plan, or else changes either the repeater or one site's own details, and never both.
   No route takes a system past 100 sites.
-- No change leaves a site ready if it alters the planned pair, the planned tone or that site's
-  planned link. Setting, marking or dropping a plan alters nothing on the air.
+- Unless a change marks a site, that site is ready afterwards only if it was before, with the same
+  planned pair, tone and link. Setting, marking or dropping a plan alters nothing on the air.
+- Changing one site's planned link or its mark alters nothing on the air, and no other site.
 - In a system that keeps the seven rules, a plan's cutover succeeds if every enabled site is ready.
   After it, a site that wasn't ready is set just as it was, or else is disabled and needs retuning.
 - A site that a route adds, or changes in more than its part of the plan, gets the search key of the
@@ -177,5 +185,6 @@ county, such as Doña Ana.
   has under way.
 - That no token is stored or logged, that a stranger can't tell when a system is added, and that
   only a trustee can tell when an account is.
+- That a refused request saves nothing.
 - Loading and saving, including changes that race, are repeated or are cut off by a crash, and the
   limit of 200 systems.

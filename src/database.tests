@@ -61,6 +61,8 @@ test "a plan that was made unlawful by hand never goes on the air, and can be dr
     expect saves_by_hand("update site set listed_link_hz = 447200000, ready = true")
     expect refusal(admin().post("{path}/plan/cutover", "")) == "409 link_on_repeater_pair"
     expect admin().patch("{path}/sites/1", `{"antenna":"Whip"}`).status() == 500
+    expect refusal(admin().patch("{path}/plan/sites/1", `{"link_hz":447200000}`))
+      == "409 link_on_repeater_pair"
     expect admin().delete("{path}/plan").status() == 204
     expect admin().patch("{path}/sites/1", `{"antenna":"Whip"}`).status() == 200
   })
