@@ -132,37 +132,44 @@ a plan.
 - The offset is one that the table above allows on the output's band, and the input is in that band.
 - No two links share a frequency.
 - At least one site is enabled, unless the whole system is removed.
-- No enabled site needs retuning.
-- A plan's pair and tone are allowed, and its links are in the bands, apart, and off its pair.
+- No enabled site is flagged `needs_retuning`.
+- A plan's pair and tone are allowed. Its links all differ, and keep both rules under Links.
 
-So some enabled site always listens on the repeater's input with its tone, and no site's input is
-the repeater's output. These are proved too:
-- No change puts a link on its repeater's input or output, or either of those on a link. One that's
-  there already can stay only while both it and the pair are unchanged.
-- No change gives a link a frequency at or below 1300 MHz that's outside the seven bands.
-- Apart from adding or removing a whole system, each edit that a route saves is exactly the cutover
-  of the saved plan, or else changes either the repeater or one site's own details, and never both.
-  No route takes a system past 100 sites.
-- Unless a change marks a site, that site is ready afterwards only if it was before, with the same
-  planned pair, tone and link. Setting, marking or dropping a plan alters nothing on the air.
+So some enabled site is always set to the repeater's input and tone, and none to its output. These
+are proved of every change too:
+- It doesn't put a link on its repeater's input or output, or either of those on a link. A link
+  that's there already can stay only while both it and the pair are unchanged.
+- It doesn't give a link a frequency at or below 1300 MHz that's outside the seven bands.
+- It alters the repeater or one site's own details at most, and never both. The exceptions are
+  adding or removing a system, and a cutover, which puts exactly the saved plan on the air.
+- It doesn't take a system past 100 sites.
+- A site is ready afterwards only if this change marked it, or if it was ready before with the same
+  planned pair, tone and link.
+- A site that it adds or edits is filed for searches under the county that the site now has.
+
+These are proved of the edits that the routes call, which are in src/edits.stet:
+- Each does what it's asked. It's refused only if it would break one of the seven rules or a rule
+  under Links, would pass 100 sites, or names something that isn't there.
+- Setting or dropping a plan alters nothing on the air.
 - Changing one site's planned link or its mark alters nothing on the air, and no other site.
-- In a system that keeps the seven rules, a plan's cutover succeeds if every enabled site is ready.
-  After it, a site that wasn't ready is set just as it was, or else is disabled and needs retuning.
-- A site that a route adds, or changes in more than its part of the plan, gets the search key of the
-  county that it now has.
-- Each edit in src/edits.stet does what it's asked, and is refused only if it would break one of the
-  seven rules or a rule under Links, would pass 100 sites, or names something that isn't there.
+- A cutover succeeds if every enabled site is ready. After it, a site that wasn't ready is set just
+  as it was, or else is disabled and flagged `needs_retuning`.
+
+And these are proved of the routes:
 - Every route that saves is declared as a trustee's, and every route but `GET /healthz` as needing a
-  token.
-- Every write is in a transaction that has first asked whether its trustee's account is still there.
+  token. That a token gets the right role is only tested.
+- Every write first calls the check that its trustee's account is still there. The check itself is
+  only tested.
+- They write only by changing a system, or by adding or removing an account. That leaves out the
+  migrations and the server library's own records, such as idempotency keys.
 
-The compiler checks that the program's only other writes are those that add and remove accounts,
-apart from its migrations and the server library's own records, such as idempotency keys.
+**Where the proofs stop.** They're about one system in memory, between loading and saving it. It's
+only tested that a route makes the edit that was asked for and no other, on the right system and
+site. The seven rules and the cutover's promises aren't proved for a system that was broken by hand.
 
-**Where the proofs stop.** They're about one system in memory, between loading and saving it. They
-don't say that a route saves just one edit, that it picks the edit, the system or the site that its
-request names, or that a token has the right role. The proofs of the seven rules say nothing of a
-system that was already broken by hand.
+They're also about the record, and not the radios. Only a cutover or a trustee sets
+`needs_retuning`, so a PATCH of the pair, the tone or a link flags no site. And a mark counts for
+whatever is planned when it arrives, even if the plan has changed since the site was tuned.
 
 **Checked at run time.** The seven rules are tested again before each save. Editing the tables by
 hand isn't supported, but Postgres refuses an edit that puts a site out of step, shares a link
@@ -181,8 +188,7 @@ county, such as Doña Ana.
 - That the listing marks a text that a spreadsheet would run, or would take for a number or for a
   date in figures. A date or a time with letters, such as May 5, isn't marked.
 - Signing in, roles, and refusing to start without an ADMIN_TOKEN of 16 bytes.
-- The answer to whether an account is still there, and that its removal waits for a change that it
-  has under way.
+- That removing a trustee waits for any change that they have under way, and stops any later one.
 - That no token is stored or logged, that a stranger can't tell when a system is added, and that
   only a trustee can tell when an account is.
 - That a refused request saves nothing.
