@@ -590,3 +590,50 @@ test "a system from before plans is upgraded, and is found on its new band only 
     expect bands_found_on() == ["2m"] and column("sites", "link_hz") == "444100000"
   })
 }
+
+// ## What happens to a site after it's marked
+
+// B's link is on 420.2 MHz here, so no link is in the way of a plan that lists none.
+fn with_plain_links(scene: fn()) {
+  with_three_sites(() => {
+    expect move_link(b, 420_200_000).status() == 200
+    scene()
+  })
+}
+
+fn plan_q() -> Text { present_pair_and_tone([(a, 420_400_000)]) }
+fn change_system(patch: Str) -> Reply { admin().patch("/systems/1", patch) }
+
+test "a cutover doesn't undo a pair and a tone that were assigned after the marks" {
+  with_plain_links(() => {
+    plan_and_mark(plan_q(), [a, b])
+    assigned = change_system(`{"output_hz":442200000,"tone_hz":103.5}`)
+    expect assigned.status() == 200 and marks() == "false false false"
+    expect assigned.int_at("plan.output_hz") == 444_100_000
+    expect assigned.json_at("plan.tone_hz") == "100.0"
+    expect_to_be_held_up_by(a)
+
+    plan_and_mark(plan_json([(a, 420_400_000)], tone_hz: "103.5"), [a])
+    expect post_cutover().status() == 200
+    expect column("sites", "link_hz") == "420400000 420200000 420300000"
+    expect retuning() == "false false false"
+  })
+}
+
+test "a mark is lost just when its site's pair, tone or link on the air gets a different value" {
+  with_plain_links(() => {
+    plan_and_mark(plan_q(), [a, b, c])
+    expect change_system(`{"name":"W7XYZ"}`).status() == 200
+    expect change_system(`{"output_hz":444100000,"tone_hz":100.0}`).status() == 200
+    expect change_system(`{"tone_hz":100.1}`).status() == 422
+    expect change_site(a, `{"antenna":"Whip","link_hz":420100000}`).status() == 200
+    expect change_site(b, `{"enabled":false}`).status() == 200
+    expect marks() == "true true true"
+
+    expect move_link(a, 420_150_000).status() == 200 and marks() == "false true true"
+    expect planned_links() == "420400000 420200000 420300000"
+    for patch in [`{"offset_hz":-5000000}`, `{"offset_hz":5000000}`] {
+      expect change_system(patch).status() == 200 and marks() == "false false false"
+    }
+  })
+}
