@@ -190,6 +190,14 @@ pub spec fn System.plan_has_room_for(self, id: Int?, link_hz: Int) -> Bool {
     and every other_id, other in @sites { other_id == id or other.planned_link_hz() != link_hz }
 }
 
+// The two have the same pair, tone and link on the air.
+pub spec fn Site.is_tuned_as(self, other: Site) -> Bool {
+  @input_hz == other.input_hz
+    and @offset_hz == other.offset_hz
+    and @tone_hz == other.tone_hz
+    and @details.link_hz == other.details.link_hz
+}
+
 // The two differ in nothing but their part in the plan.
 pub spec fn Site.is_on_the_air_as(self, other: Site) -> Bool {
   @details == other.details

@@ -84,11 +84,14 @@ type Actions = List<Action> where it.size <= 16
 data Site { id: Int, county: County, link: Link, enabled: Bool, needs_retuning: Bool = false }
 data System { id: Int, pair: Pair, tone: Tone, sites: List<Site>, plan: Plan? = none }
 
-// What a site has to be set to. A mark holds the one that it was given for.
+// What a site has to be set to.
 data Tuning { pair: Pair, tone: Tone, link: Link }
 
+// A mark holds how its site stood when it was given.
+data Mark { on_the_air: Tuning, planned: Tuning }
+
 // The Maps' keys are sites' ids.
-data Plan { pair: Pair, tone: Tone, listed: Map<Int, Link>, marks: Map<Int, Tuning> }
+data Plan { pair: Pair, tone: Tone, listed: Map<Int, Link>, marks: Map<Int, Mark> }
 
 // ## The rules
 
@@ -116,6 +119,10 @@ fn Plan.tuning(self, site: Site) -> Tuning {
   Tuning { pair: @pair, tone: @tone, link: @listed.get(site.id) else site.link }
 }
 
+fn System.tuning(self, site: Site) -> Tuning {
+  Tuning { pair: @pair, tone: @tone, link: site.link }
+}
+
 // A plan is lawful if a new system could be added with its pair, tone and links.
 fn System.plan_problems(self) -> List<Text> {
   plan = @plan else return []
@@ -123,10 +130,17 @@ fn System.plan_problems(self) -> List<Text> {
   System { id: 0, pair: plan.pair, tone: plan.tone, sites }.problems(none)
 }
 
+fn Plan.mark(edit self, site: Site, on_the_air: Tuning) {
+  @marks[site.id] = Mark { on_the_air, planned: @tuning(site) }
+}
+
 fn System.forget_stale_marks(edit self) {
-  edit plan = @plan else return
   for site in @sites {
-    if plan.marks.get(site.id) != plan.tuning(site) { _ = plan.marks.swap_remove(site.id) }
+    on_the_air = @tuning(site)
+    edit plan = @plan else return
+    if plan.marks.get(site.id) != (Mark { on_the_air, planned: plan.tuning(site) }) {
+      _ = plan.marks.swap_remove(site.id)
+    }
   }
 }
 
@@ -282,8 +296,9 @@ fn change_system(edit system: System, pair: Pair?, tone: Tone?) {
     return
   }
 
-  expect reply.body == wanted.json()
   system = wanted
+  system.forget_stale_marks()
+  expect reply.body == system.json()
 }
 
 fn add_site(edit system: System, new: NewSite) {
@@ -360,8 +375,9 @@ fn drop_plan(edit system: System) {
 fn mark(edit system: System, at: Int, ready: Bool) {
   site = system.sites[at]
   reply = admin().patch("/systems/{system.id}/plan/sites/{site.id}", "\{\"ready\":{ready}\}")
+  on_the_air = system.tuning(site)
   edit plan = system.plan else return expect_no_plan(reply)
-  if ready { plan.marks[site.id] = plan.tuning(site) } else { _ = plan.marks.swap_remove(site.id) }
+  if ready { plan.mark(site, on_the_air) } else { _ = plan.marks.swap_remove(site.id) }
   expect reply.status() == 200 and reply.body == system.json()
 }
 
@@ -379,7 +395,7 @@ fn plan_link(edit system: System, at: Int, link: Link?, ready: Bool?) {
     _ = plan.listed.swap_remove(site.id)
   }
 
-  if ready == true { plan.marks[site.id] = plan.tuning(site) }
+  if ready == true { plan.mark(site, system.tuning(site)) }
   if ready == false { _ = plan.marks.swap_remove(site.id) }
   if not was_accepted_unless(wanted.plan_problems(), reply, 200) { return }
 
@@ -395,8 +411,7 @@ fn cut_over(edit system: System) {
   for edit site in wanted.sites {
     if plan.marks.has(site.id) {
       site.needs_retuning = false
-    } else if plan.tuning(site)
-        != Tuning { pair: system.pair, tone: system.tone, link: site.link } {
+    } else if plan.tuning(site) != system.tuning(site) {
       site.needs_retuning = true
     }
 
@@ -554,5 +569,28 @@ test "the server agrees with the list on each link, in an old system and in a ne
     :mark(0, 0, true),
     :plan_link(0, 0, link, none),
     :plan_link(0, 0, none, true),
+  ])
+}
+
+// Few generated lists change a site that's ready. Here the plan lists one of the two, both are
+// ready, and the cutover follows the change.
+test "the server agrees with the list on what a change does to the marks" {
+  site = each(0, 1)
+  change: Action = each(
+    :change_system(1, some(:on_70cm), some(:usual)),
+    :change_system(1, some(:old_pair), none),
+    :change_system(1, none, some(:lowest)),
+    :change_site(1, site, SitePatch { county: some(:loud_king) }),
+    :change_site(1, site, SitePatch { link: some(:first) }),
+    :change_site(1, site, SitePatch { link: some(:third) }),
+    :change_site(1, site, SitePatch { link: some(:fourth) }),
+  )
+
+  play([
+    :set_plan(1, :old_pair, :lowest, [(1, :third)]),
+    :mark(1, 0, true),
+    :mark(1, 1, true),
+    change,
+    :cut_over(1),
   ])
 }

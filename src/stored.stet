@@ -108,7 +108,8 @@ fn keep_rules(
   // Rule 14.
   claim if succeeds and (old system).is_valid() { system.plan_is_lawful() }
 
-  // Rule 15: unless a site is being marked, it's ready only if it already was, for the same plan.
+  // Rule 15: unless a site is being marked, it's ready only if it already was, for the same plan
+  // and with the same pair, tone and link on the air.
   claim if succeeds {
     every id, site in system.sites {
       if site.plan.ready {
@@ -116,7 +117,8 @@ fn keep_rules(
           or ((old system).sites.get(id) is some(was)
             and was.plan.ready
             and system.plan == (old system).plan
-            and was.planned_link_hz() == site.planned_link_hz())
+            and was.planned_link_hz() == site.planned_link_hz()
+            and site.is_tuned_as(was))
       }
     }
   }
