@@ -24,8 +24,8 @@ None.
 14. A saved plan stays lawful, whatever changes afterwards, so only a site that isn't ready can hold
     up its cutover. Its pair, tone and links keep rules 2 to 4, 11 and 12 among themselves, with no
     allowance for an old link.
-15. A site is ready only for the pair, tone and link that it was marked for. A mark that's sent with
-    a new planned link is for that link.
+15. A site's mark never outlives a later change to its pair, tone or link, whether planned or on the
+    air. A mark that's sent with a new planned link is for that link.
 16. No enabled site needs retuning.
 17. A plan changes nothing on the air until its cutover, which enables and disables no site.
 18. A PATCH of a site's part in the plan changes nothing about any other site. If it's refused, it
@@ -55,6 +55,7 @@ None.
 - A plan may be the same as what's on the air. Its cutover then only clears `needs_retuning` for the
   ready sites, and removes the plan.
 - A PATCH of the system's pair or tone, or of a site's link, doesn't set `needs_retuning`.
+- A change on the air clears a mark even if it's a change to just what's planned.
 - A PATCH that gives a ready site a different planned link clears its mark, unless it also sends
   `"ready": true`. Any other field that a PATCH leaves out keeps its value, but here rule 15 wins.
 - The plan's routes give 404 `no_such_system` for a system that isn't there. A PATCH of a site's

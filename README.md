@@ -104,7 +104,8 @@ A system may have one plan, which changes nothing on the air or in searches unti
 planned one. The planned pair, tone and links are judged together by the rules above, and not
 against those on the air, so two links can swap. An old link gets no allowance here. While there's a
 plan, a new site or a changed link that would make it unlawful gets 409 `clashes_with_plan`. A PATCH
-of the system leaves the plan alone. Without a plan, the last three of its routes get 404 `no_plan`.
+of the system leaves the planned pair, tone and links alone. Without a plan, the last three of its
+routes get 404 `no_plan`.
 
 **One site's planned link.** PATCH the site in the plan with a `link_hz` to list it, even on the
 link that it has on the air, or with null to take it off the list. The planned link that results is
@@ -114,6 +115,10 @@ still replaces the whole list.
 **Ready sites.** Every site begins not ready. It loses its mark when the planned pair, the planned
 tone or its own planned link gets a different value, even by a PATCH that leaves `ready` out. If
 it's already set for its new link, send `"ready": true` with that link.
+
+It also loses its mark when its pair, tone or link on the air gets a different value. So a changed
+output, offset or tone clears every mark in the system, and a changed link clears that site's, even
+if the plan lists it. Changing it back restores no mark.
 
 **The cutover.** Every site follows, and none is enabled or disabled. `needs_retuning` becomes false
 for a ready site, and true for any other whose pair, tone or link changes. A request that would
@@ -144,7 +149,7 @@ are proved of every change too:
   adding or removing a system, and a cutover, which puts exactly the saved plan on the air.
 - It doesn't take a system past 100 sites.
 - A site is ready afterwards only if this change marked it, or if it was ready before with the same
-  planned pair, tone and link.
+  pair, tone and link, both planned and on the air.
 - A site that it adds or edits is filed for searches under the county that the site now has.
 
 These are proved of the edits that the routes call, which are in src/edits.stet:

@@ -93,10 +93,11 @@ pub fn set_repeater(edit system: System, repeater: Repeater) {
     system.sites.get(id)?.details == (old system).sites.get(id)?.details
   }
 
-  // The plan and its marks are left alone.
+  // The plan is left alone, and a site loses its mark just if its pair or its tone changes.
   claim system.plan == (old system).plan
-  claim every id: Int {
-    system.sites.get(id)?.plan == (old system).sites.get(id)?.plan
+  claim every id, site in system.sites {
+    (old system).sites.get(id) is some(was)
+      and site.plan == SitePlan { ..was.plan, ready: was.plan.ready and site.is_tuned_as(was) }
   }
 
   was = repeater_of(system)
@@ -106,7 +107,7 @@ pub fn set_repeater(edit system: System, repeater: Repeater) {
   }
 
   system.repeater = repeater
-  for _, edit site in system.sites { site = following(repeater, site.details, site.plan) }
+  for _, edit site in system.sites { site = updated(site, repeater, site.details) }
 }
 
 // The new site copies the shared settings from the repeater.
@@ -149,9 +150,10 @@ pub fn set_site(edit system: System, id: Int, details: SiteDetails) {
       })
 
   claim if succeeds { system.sites.get(id)?.details == details }
-  claim if succeeds and (old system).sites.get(id) is some(site) {
-    system.sites.get(id)?.plan
-      == SitePlan { ..site.plan, ready: site.plan.ready and not moves_planned_link(site, details) }
+  claim if succeeds {
+    (old system).sites.get(id) is some(was)
+      and system.sites.get(id) is some(site)
+      and site.plan == SitePlan { ..was.plan, ready: was.plan.ready and site.is_tuned_as(was) }
   }
 
   claim changes_only(old system, system, id)
@@ -161,13 +163,12 @@ pub fn set_site(edit system: System, id: Int, details: SiteDetails) {
   check_tuned(details)
   if details.link_hz != was.details.link_hz { check_new_link(repeater, details.link_hz) }
   check_link_is_free(system, details.link_hz, id)
-  system.sites[id] = following(repeater, details, was.plan)
+  system.sites[id] = updated(was, repeater, details)
   check_enabled(system)
 
   // This comes last, since only a change that's otherwise lawful clashes with the plan.
   if system.sites[id].planned_link_hz() != was.planned_link_hz() {
     check_link_suits_plan(system, details.link_hz, id)
-    system.sites[id].plan.ready = false
   }
 }
 
@@ -369,7 +370,17 @@ fn following(repeater: Repeater, details: SiteDetails, plan: SitePlan) -> Site {
   }
 }
 
-// A site keeps its mark if the pair and the tone are the same, and so is its own planned link.
+// A site keeps its mark if its pair, its tone and its link on the air are the same.
+fn updated(was: Site, repeater: Repeater, details: SiteDetails) -> Site {
+  ready = was.plan.ready
+    and repeater.input_hz() == was.input_hz
+    and repeater.offset_hz == was.offset_hz
+    and repeater.tone_hz == was.tone_hz
+    and details.link_hz == was.details.link_hz
+  following(repeater, details, SitePlan { ..was.plan, ready })
+}
+
+// A site keeps its mark if the planned pair and tone are the same, and so is its own planned link.
 fn replanned(site: Site, listed_link_hz: Hertz?, is_same_plan: Bool) -> Site {
   is_same_link = (listed_link_hz else site.details.link_hz) == site.planned_link_hz()
   ready = site.plan.ready and is_same_plan and is_same_link

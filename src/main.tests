@@ -259,6 +259,19 @@ test "a cutover that races a new planned link never puts that link on the air" {
   })
 }
 
+test "a cutover that races a new tone never undoes it" {
+  with_server(() => {
+    set_up_cutover()
+    statuses = at_once(2, at => match at {
+      0 => admin().post("/systems/1/plan/cutover", "").status()
+      else => admin().patch("/systems/1", `{"tone_hz":103.5}`).status()
+    })
+
+    expect statuses == [200, 200] or statuses == [409, 200]
+    expect admin().get("/systems/1").json_at("tone_hz") == "103.5"
+  })
+}
+
 test "a site that's enabled as the cutover comes either holds it up or stays disabled" {
   with_server(() => {
     set_up_cutover()

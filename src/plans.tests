@@ -253,12 +253,11 @@ test "a site is marked and unmarked by itself, and only while there's a plan" {
   })
 }
 
-test "a mark is lost just when the planned pair, the planned tone or its planned link changes" {
+test "a mark is lost when the planned pair, the planned tone or its planned link changes" {
   with_three_sites(() => {
     plan_and_mark(plan_p(), [a, b, c])
     expect put_plan(plan_p()).status() == 200
     expect change_site(a, `{"antenna":"Whip"}`).status() == 200
-    expect admin().patch("/systems/1", `{"tone_hz":103.5}`).status() == 200
     expect marks() == "true true true"
 
     expect put_plan(plan_json([(b, 420_250_000)])).status() == 200
@@ -285,12 +284,16 @@ test "a mark goes by the planned link's value, and not by whether it's listed" {
   with_three_sites(() => {
     plan_and_mark(plan_p(), [a, b, c])
     expect put_plan(plan_json([(a, 420_100_000), (b, 420_200_000)])).status() == 200
-    expect move_link(a, 420_150_000).status() == 200
-    expect move_link(b, 420_200_000).status() == 200
     expect change_site(c, `{"link_hz":420300000,"enabled":true}`).status() == 200
     expect refusal(move_link(c, 442_200_000)) == "409 clashes_with_plan"
     expect marks() == "true true true"
 
+    // A link that moves on the air costs its site the mark, even if it moves to the planned one.
+    expect move_link(a, 420_150_000).status() == 200
+    expect move_link(b, 420_200_000).status() == 200
+    expect marks() == "false false true"
+
+    expect mark(a).status() == 200 and mark(b).status() == 200
     expect put_plan(plan_json([])).status() == 200
     expect marks() == "false true true"
   })
