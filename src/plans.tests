@@ -640,3 +640,33 @@ test "a mark is lost just when its site's pair, tone or link on the air gets a d
     }
   })
 }
+
+test "a cutover doesn't forget that a site was flagged after its mark" {
+  is_marked_again = each(false, true)
+  with_plain_links(() => {
+    plan_and_mark(plan_json([]), [a, b])
+    expect change_site(b, `{"enabled":false,"needs_retuning":true}`).status() == 200
+    expect marks() == "true false false"
+
+    if is_marked_again { expect mark(b).status() == 200 }
+    expect post_cutover().status() == 200 and retuning() == "false {not is_marked_again} true"
+    if not is_marked_again {
+      expect refusal(change_site(b, `{"enabled":true}`)) == "409 site_not_ready"
+    }
+  })
+}
+
+test "a PATCH that says a site needs retuning clears its mark, even if it was flagged already" {
+  with_plain_links(() => {
+    plan_and_mark(plan_json([]), [])
+    expect change_site(c, `{"needs_retuning":true}`).status() == 200
+    expect mark(a).status() == 200 and mark(c).status() == 200
+    expect change_site(c, `{"antenna":"Whip"}`).status() == 200
+    expect change_site(a, `{"needs_retuning":false}`).status() == 200
+    expect refusal(change_site(a, `{"needs_retuning":true}`)) == "409 site_not_ready"
+    expect marks() == "true false true"
+
+    expect change_site(c, `{"needs_retuning":true}`).status() == 200
+    expect marks() == "true false false"
+  })
+}
