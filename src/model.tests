@@ -335,6 +335,9 @@ fn change_site(edit system: System, at: Int, patch: SitePatch) {
   expect reply.body == wanted.site_json(wanted.sites[at])
   system = wanted
   system.forget_stale_marks()
+  if patch.needs_retuning == true and edit system.plan is some(plan) {
+    _ = plan.marks.swap_remove(was.id)
+  }
 }
 
 fn remove_site(edit system: System, at: Int) {
@@ -593,4 +596,16 @@ test "the server agrees with the list on what a change does to the marks" {
     change,
     :cut_over(1),
   ])
+}
+
+test "the server agrees with the list on marks and flags, in any order" {
+  steps: List<Action> = [
+    :mark(1, 1, true),
+    :change_site(1, 1, SitePatch { needs_retuning: true }),
+    :change_site(1, 1, SitePatch { needs_retuning: false }),
+    :change_site(1, 1, SitePatch { enabled: false }),
+  ]
+
+  planning: List<Action> = [:set_plan(1, :old_pair, :lowest, []), :mark(1, 0, true)]
+  play(planning + List.filled_by(3, _ => steps[each(0..steps.size)]) + [:cut_over(1)])
 }

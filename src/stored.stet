@@ -123,6 +123,15 @@ fn keep_rules(
     }
   }
 
+  // Nor does a mark outlast a new flag, which the cutover would then clear.
+  claim if succeeds and mark is none {
+    every id, site in system.sites {
+      if site.plan.ready and site.details.needs_retuning {
+        (old system).sites.get(id) is some(was) and was.details.needs_retuning
+      }
+    }
+  }
+
   claim if succeeds and mark is some(given) {
     system.sites.get(given.site_id)?.plan.ready == given.ready
   }
