@@ -25,7 +25,8 @@ None.
     up its cutover. Its pair, tone and links keep rules 2 to 4, 11 and 12 among themselves, with no
     allowance for an old link.
 15. A site's mark never outlives a later change to its pair, tone or link, whether planned or on the
-    air. A mark that's sent with a new planned link is for that link.
+    air, or a later word that it needs retuning. A mark that's sent with a new planned link is for
+    that link.
 16. No enabled site needs retuning.
 17. A plan changes nothing on the air until its cutover, which enables and disables no site.
 18. A PATCH of a site's part in the plan changes nothing about any other site. If it's refused, it

@@ -120,6 +120,9 @@ It also loses its mark when its pair, tone or link on the air gets a different v
 output, offset or tone clears every mark in the system, and a changed link clears that site's, even
 if the plan lists it. Changing it back restores no mark.
 
+A PATCH of the site that sends `"needs_retuning": true` clears its mark too, even if it was flagged
+already. Sending false doesn't. A flagged site can be marked afterwards.
+
 **The cutover.** Every site follows, and none is enabled or disabled. `needs_retuning` becomes false
 for a ready site, and true for any other whose pair, tone or link changes. A request that would
 leave an enabled site needing retuning gets 409 `site_not_ready`, and a cutover's `error` gives the
@@ -149,7 +152,8 @@ are proved of every change too:
   adding or removing a system, and a cutover, which puts exactly the saved plan on the air.
 - It doesn't take a system past 100 sites.
 - A site is ready afterwards only if this change marked it, or if it was ready before with the same
-  pair, tone and link, both planned and on the air.
+  pair, tone and link, both planned and on the air. A change that newly flags a site as
+  `needs_retuning` leaves it not ready.
 - A site that it adds or edits is filed for searches under the county that the site now has.
 
 These are proved of the edits that the routes call, which are in src/edits.stet:
@@ -187,6 +191,7 @@ county, such as Doña Ana.
 - The 50 tones, against a second listing.
 - Reading requests, merging a PATCH, replies, searches and the listing, which are compared with a
   plain list of systems on generated requests.
+- That a PATCH which sends `"needs_retuning": true` clears the mark of a site that's already flagged.
 - Which status and code a refusal gets, which site it names, and that no plan lists a site twice.
 - That a system saved before the rules for links is still shown, found, listed and removed, and that
   the upgrade leaves it with no plan and no site that needs retuning.

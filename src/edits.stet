@@ -136,7 +136,9 @@ pub fn add_site(edit system: System, details: SiteDetails) {
   maps.add(edit system.sites, following(repeater, details, SitePlan {}))
 }
 
-pub fn set_site(edit system: System, id: Int, details: SiteDetails) {
+// `sends_flag` is whether the trustee has just said that the site needs retuning, which `details`
+// can't show if it was flagged already.
+pub fn set_site(edit system: System, id: Int, details: SiteDetails, sends_flag: Bool) {
   claim succeeds
     == ((old system).repeater is some(repeater)
       and (old system).sites.get(id) is some(site)
@@ -153,7 +155,12 @@ pub fn set_site(edit system: System, id: Int, details: SiteDetails) {
   claim if succeeds {
     (old system).sites.get(id) is some(was)
       and system.sites.get(id) is some(site)
-      and site.plan == SitePlan { ..was.plan, ready: was.plan.ready and site.is_tuned_as(was) }
+      and site.plan.listed_link_hz == was.plan.listed_link_hz
+      and site.plan.ready
+        == (was.plan.ready
+          and site.is_tuned_as(was)
+          and not sends_flag
+          and (was.details.needs_retuning or not details.needs_retuning))
   }
 
   claim changes_only(old system, system, id)
@@ -164,6 +171,10 @@ pub fn set_site(edit system: System, id: Int, details: SiteDetails) {
   if details.link_hz != was.details.link_hz { check_new_link(repeater, details.link_hz) }
   check_link_is_free(system, details.link_hz, id)
   system.sites[id] = updated(was, repeater, details)
+  if sends_flag or (details.needs_retuning and not was.details.needs_retuning) {
+    system.sites[id].plan.ready = false
+  }
+
   check_enabled(system)
 
   // This comes last, since only a change that's otherwise lawful clashes with the plan.

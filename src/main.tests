@@ -272,6 +272,20 @@ test "a cutover that races a new tone never undoes it" {
   })
 }
 
+test "a site that's flagged as the cutover comes stays flagged" {
+  with_server(() => {
+    set_up_cutover()
+    statuses = at_once(2, at => match at {
+      0 => admin().post("/systems/1/plan/cutover", "").status()
+      else =>
+        admin().patch("/systems/1/sites/2", `{"enabled":false,"needs_retuning":true}`).status()
+    })
+
+    expect statuses == [200, 200]
+    expect admin().get("/systems/1").json_at("sites.1.needs_retuning") == "true"
+  })
+}
+
 test "a site that's enabled as the cutover comes either holds it up or stays disabled" {
   with_server(() => {
     set_up_cutover()

@@ -29,7 +29,11 @@ fn change_site(
   patch: Patch<SiteDetails>,
 ) -> SiteView {
   saved = stored.update(trustee, edit tx, id, system => {
-    edits.set_site(edit system, site_id, patch.applied_to(edits.site_of(system, site_id).details))
+    was = edits.site_of(system, site_id).details
+
+    // Only a patch that sends the flag sets it on a site that doesn't have it.
+    sends_flag = patch.applied_to(SiteDetails { ..copy was, needs_retuning: false }).needs_retuning
+    edits.set_site(edit system, site_id, patch.applied_to(was), sends_flag)
   })
 
   views.of_site(site_id, saved.sites[site_id])
