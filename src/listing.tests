@@ -42,23 +42,42 @@ test "a text stays in its cell, and can't run as a formula" {
   })
 }
 
+// Puts `text` in system 1's name and in each text of its one site.
+fn expect_to_be_listed_as(text: Str, cell: Str) {
+  quoted = json.quote(text)
+  _ = admin().patch("/systems/1", "\{\"name\":{quoted}\}")
+  for field in ["location", "county", "antenna", "link_path"] {
+    _ = admin().patch("/systems/1/sites/1", "\{\"{field}\":{quoted}\}")
+  }
+
+  expect rows_of(admin().get("/listing.csv")) == [
+    headings,
+    "1|{cell}|2m|146940000|-600000|146340000|100.0|1|{cell}|{cell}|{cell}|{cell}|420100000|yes|no||||||",
+  ]
+}
+
 // The sheet marks such a cell with a ', which makes a spreadsheet show it as it was typed.
 test "no text column lets a spreadsheet run a cell, or turn it into a number or a date" {
   with_server(() => {
-    path = set_up_system([420_100_000])
+    _ = set_up_system([420_100_000])
     for text in ["007", "3-4", "1E5", "true", "=1+1", "@SUM(A1)"] {
-      quoted = json.quote(text)
-      _ = admin().patch(path, "\{\"name\":{quoted}\}")
-      for field in ["location", "county", "antenna", "link_path"] {
-        _ = admin().patch("{path}/sites/1", "\{\"{field}\":{quoted}\}")
-      }
-
-      cell = "'{text}"
-      expect rows_of(admin().get("/listing.csv")) == [
-        headings,
-        "1|{cell}|2m|146940000|-600000|146340000|100.0|1|{cell}|{cell}|{cell}|{cell}|420100000|yes|no||||||",
-      ]
+      expect_to_be_listed_as(text, "'{text}")
     }
+  })
+}
+
+test "a comma in a text is no reason for a ', but another separator is" {
+  with_server(() => {
+    _ = set_up_system([420_100_000])
+    for text in ["Tiger Mountain (47.49,-121.95)", "Yagi,+10 dBd", "Dish,@120 ft", "a,'-1"] {
+      expect_to_be_listed_as(text, text)
+    }
+
+    expect_to_be_listed_as("x;=1+1", "x;'=1+1")
+    expect_to_be_listed_as("Yagi,+10 dBd;=2", "Yagi,+10 dBd;'=2")
+
+    // A spreadsheet might take all of this for a number.
+    expect_to_be_listed_as("47.49,-121.95", "'47.49,-121.95")
   })
 }
 
