@@ -81,6 +81,77 @@ test "a comma in a text is no reason for a ', but another separator is" {
   })
 }
 
+// Every text of up to four of the characters that bear on a mark, apart from the blank ones.
+fn short_texts() -> List<Text> {
+  var texts = List<Text>(), last: List<Text> = [""]
+  for _ in 0..4 {
+    last = last.flat_map(text => ",;\t\n\"'=@-1a".char_list().map(c => "{text}{c}"))
+    texts.extend(last)
+  }
+
+  texts.filter(text => not text.is_blank())
+}
+
+// Returns the places in `text` at which `cell` has an extra '. It may differ in nothing else.
+fn marks_in(cell: Str, text: Str) -> List<Int> {
+  var marks = List<Int>(), at = 0
+  for byte in cell.bytes {
+    if text.get(at) == byte {
+      at += 1
+    } else {
+      expect byte == '\''
+      marks.push(at)
+    }
+  }
+
+  expect at == text.size
+  marks
+}
+
+fn usual_marks_in(text: Str) -> List<Int> {
+  var sheet = csv.Writer.for_people(',', [:words])
+  sheet.write_cell(text)
+  marks_in(csv.rows(sheet.take_text(), ',')[0][0], text)
+}
+
+// Adds a site for every four texts, and returns the listing.
+fn listing_of(texts: [Text]) -> Text {
+  sites = List.filled_by(texts.size.ceil_div(4), n => {
+    var site = json.object().put("link_hz", 420_000_000 + n)
+    for at, field in ["location", "county", "antenna", "link_path"] {
+      site = site.put(field, texts[(4 * n + at) % texts.size])
+    }
+
+    site.finish()
+  })
+
+  for some_sites in sites.chunks(100) {
+    expect admin().post("/systems", system_json(some_sites)).status() == 201
+  }
+
+  admin().get("/listing.csv").body
+}
+
+test "each short text has the csv library's marks, less those after a comma, and none can run" {
+  set_time_limit(5m)
+  with_server(() => {
+    texts = short_texts()
+    listing = listing_of(texts)
+    cells = csv.rows(listing, ',')[1..].flat_map(row => copy row[8..12])
+    for at, text in texts {
+      wanted = usual_marks_in(text)
+        .filter(mark => not text[..mark].replace("\"", "").replace("'", "").ends_with(","))
+      expect (text, marks_in(cells[at], text)) == (text, wanted)
+    }
+
+    // A spreadsheet that's set to another separator may split a cell wherever it finds one.
+    pieces = listing.split_in(ascii_set(";\t\r\n")).map(piece => piece.trim_chars("\""))
+    for piece in cells.map(cell => cell[..]) + pieces {
+      expect not ["=", "@", "-a", "-=", "-@"].any(start => piece.starts_with(start))
+    }
+  })
+}
+
 test "a plain member can't download the listing" {
   with_server(() => {
     expect enroll("mel", "member").get("/listing.csv").status() == 403
