@@ -31,6 +31,7 @@ None.
 17. A plan changes nothing on the air until its cutover, which enables and disables no site.
 18. A PATCH of a site's part in the plan changes nothing about any other site. If it's refused, it
     saves neither the link nor the mark.
+19. No text in the listing runs as a formula.
 
 ## Other rules
 - The band plan is README.md's table, which has the usual offsets in the United States, and no odd
@@ -65,8 +66,12 @@ None.
   was typed apart from its letter.
 - A system's or a site's text can't be blank. An account's name can be, if it isn't empty.
 - In the listing, a text that a spreadsheet would run, or would take for a number or a date in
-  figures, begins with ', as =1+1, 007 and 3-4 do. No other text is marked, so a spreadsheet may
-  turn May 5, Oct-1 or 1 PM into a date or a time. Excel also rounds a link of 100 GHz or more.
+  figures, begins with ', as =1+1, 007, 3-4 and 47.49,-121.95 do. A spreadsheet may still turn May
+  5, Oct-1 or 1 PM into a date or a time. Excel also rounds a link of 100 GHz or more.
+- A comma inside a text is never a reason for a '. But what looks like a formula gets one after a
+  semicolon, a tab or a line break, so x;=1+1 is listed as x;'=1+1.
+- A ' goes after any opening quotes, and a typed ' doesn't stand in for it. So "=1" is listed as
+  "'=1", and '007 as ''007.
 - Editing the tables by hand isn't supported. Postgres refuses only the mistakes that README.md
   lists, and the lines below say what comes of some others.
 - Whoever edits a county by hand has to set its `county_key` too. If Postgres lets a stale key

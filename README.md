@@ -133,6 +133,15 @@ lowest such id. So mark that site, or disable it. Once it's retuned, PATCH it wi
 `planned_input_hz`, `planned_tone_hz`, `planned_link_hz` and `ready`. The last six are empty without
 a plan.
 
+## Texts in the listing
+A text is listed as it was typed, except that a ' is added, which most spreadsheets show:
+- At its start, if a spreadsheet would run it, or take it for a number or a date in figures. So
+  `=1+1` is listed as `'=1+1`, and `007` as `'007`.
+- Before what looks like a formula after a semicolon, a tab or a line break. So `x;=1+1` is listed
+  as `x;'=1+1`, which protects a spreadsheet that's set to another separator.
+
+A comma inside a text is never a reason for one, so `Tiger Mountain (47.49,-121.95)` is unchanged.
+
 ## How sure it is
 **Proved.** If a system keeps these seven rules, it still does after any change that a route makes:
 - Every site has the repeater's offset, and an input of the output plus that offset.
@@ -196,7 +205,8 @@ county, such as Doña Ana.
 - That a system saved before the rules for links is still shown, found, listed and removed, and that
   the upgrade leaves it with no plan and no site that needs retuning.
 - That the listing marks a text that a spreadsheet would run, or would take for a number or for a
-  date in figures. A date or a time with letters, such as May 5, isn't marked.
+  date in figures, and adds no ' after a comma. A date or a time with letters, such as May 5, isn't
+  marked.
 - Signing in, roles, and refusing to start without an ADMIN_TOKEN of 16 bytes.
 - That removing a trustee waits for any change that they have under way, and stops any later one.
 - That no token is stored or logged, that a stranger can't tell when a system is added, and that

@@ -90,7 +90,10 @@ fn yes_or_no(is_so: Bool) -> Text {
 // The rows come from one snapshot, so a system that's being changed is listed all old or all new.
 fn download_listing(coordinator: Coordinator) -> http.Response {
   var sheet = csv.Writer.for_people(',', Column.all.map(column => column.format))
-  sheet.write_row(Column.all.map(column => copy column.name))
+
+  // Excel needs the byte-order mark, to show letters outside ASCII.
+  var file = "\u{feff}"
+  file.add(line_for(edit sheet, Column.all.map(column => copy column.name)))
   db.each_batch(
     """
       select site.*, repeater.id as system_id, repeater.name as system_name, repeater.output_hz,
@@ -103,10 +106,44 @@ fn download_listing(coordinator: Coordinator) -> http.Response {
       """,
     (batch: List<Entry>) => {
       for entry in batch {
-        sheet.write_row(Column.all.map(column => entry.cell(column)))
+        file.add(line_for(edit sheet, Column.all.map(column => entry.cell(column))))
       }
     },
   )
 
-  sheets.download("listing.csv", sheet)
+  http.user_file_download(sheets.content_type, "listing.csv", file.into_bytes())
+}
+
+// `sheet` marks what looks like a formula after any separator in a cell, in case the spreadsheet is
+// set to that one. This takes out the marks after a comma, since one that's set to the comma keeps
+// a quoted cell whole. The sheet adds no comma inside a cell, so its pieces match the cells' own.
+fn line_for(edit sheet: csv.Writer, cells: [Text]) -> Text {
+  sheet.write_row(cells)
+  written = sheet.take_text()
+  if not cells.any(cell => cell.has(',')) { return written }
+
+  var pieces = written.split(','), line = ""
+  for cell in cells {
+    for at, typed in cell.split(',').list() {
+      piece = pieces.next() else panic("the sheet keeps every comma")
+      if at > 0 and leading_apostrophes(piece) > leading_apostrophes(typed) {
+        mark = piece.skip(0, "\"")
+        line.add(piece[..mark])
+        line.add(piece[mark + 1..])
+      } else {
+        line.add(piece)
+      }
+
+      line.push(',')
+    }
+  }
+
+  _ = line.pop()  // No comma follows the last piece.
+  line
+}
+
+// A mark goes after any quotes, and beside any ' that was typed.
+fn leading_apostrophes(piece: Str) -> Int {
+  start = piece.skip(0, "\"")
+  piece.skip(start, "'") - start
 }

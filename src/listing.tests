@@ -25,6 +25,8 @@ test "the listing has every site, in order of output frequency" {
     listing = cora.get("/listing.csv")
     expect listing.header("content-type") == "text/csv; charset=utf-8"
     expect listing.header("content-disposition").contains("listing.csv")
+    expect listing.header("content-security-policy").starts_with("sandbox")
+    expect listing.body.starts_with("\u{feff}system_id,")
     expect rows_of(listing) == [
       headings,
       "2|W7ABC|2m|146940000|-600000|146340000|100.0|2|Bald Hill|King|Four dipoles|Yagi to the main site|420900000|yes|no||||||",
