@@ -1,5 +1,10 @@
+import csv
 import keys
+import sql
 import server/scenarios { Reply }
+import server/test_db
+import ./database
+import ./main
 import ./scenes { admin, enroll, site_json, system_json, test_keys, with_server }
 
 with scenarios
@@ -78,5 +83,85 @@ test "results come a page at a time" {
     first = admin().get("/systems?limit=3")
     expect names(first) == "Alfa Bravo Charlie"
     expect names(admin().get("/systems?limit=3&after={first.text_at("next")}")) == "Delta"
+  })
+}
+
+// ## Counties that look the same
+
+// Systems 1 to 5 are named by their ids, and each has one site.
+const five_counties: List<Text> = [
+  "St. Mary's",
+  "Prince George\u{2019}s",
+  "San  Juan",
+  "San\u{a0}Juan",
+  "King \u{200b}",
+]
+
+fn found_in(county: Str) -> Text {
+  names(admin().get("/systems?county={county.percent_encode()}"))
+}
+
+fn expect_the_five_to_be_found() {
+  for (county, expected) in [
+    ("st. mary\u{2019}s", "1"),
+    ("Prince George's", "2"),
+    ("San Juan", "3 4"),
+    ("King", "5"),
+    ("St. Marys", ""),
+    ("SanJuan", ""),
+    ("King County", ""),
+  ] {
+    expect found_in(county) == expected
+  }
+
+  for at, county in five_counties {
+    expect admin().get("/systems/{at + 1}").text_at("sites.0.county") == county
+  }
+
+  expect csv.rows(admin().get("/listing.csv").body, ',')[1..].map(row => copy row[9])
+    == five_counties
+}
+
+fn add_a_system_in_each(counties: [Text]) {
+  for at, county in counties {
+    body = system_json([site_json(420_100_000, county)], "{at + 1}")
+    expect admin().post("/systems", body).status() == 201
+  }
+}
+
+test "a search finds a county that looks the same, which is still shown as it was typed" {
+  with_server(() => {
+    add_a_system_in_each(five_counties)
+    expect_the_five_to_be_found()
+  })
+}
+
+// Their keys are those that an earlier release made. The first has a plan, and its site is ready.
+const five_old_systems: Sql = """
+  with added as (
+    insert into repeater select n, n, 146940000, -600000, 100.0 from generate_series(1, 5) as n),
+  planned as (insert into plan values (1, 442200000, 5000000, 67.0))
+  insert into site (
+    id, repeater_id, location, county, county_key, antenna, link_path, link_hz, enabled, input_hz,
+    offset_hz, tone_hz, ready)
+  select n, n, 'Hill', county, lower(county collate "C"), 'Whip', 'Yagi', 420100000, true,
+    146340000, -600000, 100.0, n = 1
+  from unnest(array[
+    'St. Mary''s', 'Prince George\u{2019}s', 'San  Juan', 'San\u{a0}Juan', 'King \u{200b}'])
+    with ordinality as counties (county, n)
+  """
+
+const steps_with_old_keys = 15
+
+test "an upgrade lets a search find the sites that were saved already, and keeps their marks" {
+  old_steps = database.Migrations.steps[..steps_with_old_keys]
+  test_db.run(main.main, old_steps, inserts: [five_old_systems], () => {
+    expect_the_five_to_be_found()
+    expect admin().get("/systems/1").json_at("plan.sites.0.ready") == "true"
+    for id in 1..=5 {
+      expect admin().patch("/systems/{id}/sites/{id}", `{"antenna":"Collinear"}`).status() == 200
+    }
+
+    expect_the_five_to_be_found()
   })
 }
