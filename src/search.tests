@@ -1,7 +1,9 @@
 import csv
 import keys
 import sql
-import server/scenarios { Reply }
+import unicode
+import server/db
+import server/scenarios { Reply, becomes_true, start }
 import server/test_db
 import ./database
 import ./main
@@ -164,4 +166,101 @@ test "an upgrade lets a search find the sites that were saved already, and keeps
 
     expect_the_five_to_be_found()
   })
+}
+
+// Saves a system as an earlier release did, whose key for a county was its `unicode.name_key`.
+fn save_the_old_way(name: Str, county: Str) {
+  statement: Sql = """
+    with added as (
+      insert into repeater (name, output_hz, offset_hz, tone_hz)
+      values ({name}, 146940000, -600000, 100.0) returning id)
+    insert into site (
+      repeater_id, location, county, county_key, antenna, link_path, link_hz, enabled, input_hz,
+      offset_hz, tone_hz)
+    select id, 'Hill', {county}, {unicode.name_key(county)}, 'Whip', 'Yagi', 420100000, true,
+      146340000, -600000, 100.0
+    from added
+    """
+
+  with db.Pool = db.new_pool(), db.Db = test_db.of_scene() {
+    db.transaction(tx => tx.execute(db.unchecked(statement)))
+  }
+}
+
+// A way to type a county, and what it counts as in plain lower case.
+data Spelling { typed: Text, plain: Text }
+
+fn Spelling.reading(self) -> Text { unicode.nfd(@plain.words().list().join(" ")) }
+
+// Each is saved once before the upgrade and once after it, and is searched for both ways.
+fn expect_to_find_just_the_like(spellings: [Spelling]) {
+  old_steps = database.Migrations.steps[..steps_with_old_keys]
+  test_db.run(main.main, old_steps, autostart: false, () => {
+    for at, spelling in spellings { save_the_old_way("{at + 1}", spelling.typed) }
+    start([])
+    expect becomes_true(1m, () => admin().get("/healthz").end is :status(200))
+    add_a_system_in_each(spellings.map(spelling => copy spelling.typed))
+
+    for searched in spellings {
+      alike = List
+        .filled_by(spellings.size, at => at)
+        .filter(at => spellings[at].reading() == searched.reading())
+      expected = alike.flat_map(at => ["{at + 1}", "{at + 1}"]).sorted().join(" ")
+      expect found_in(searched.typed) == expected
+      if searched.reading() != "" { expect found_in(searched.plain) == expected }
+    }
+  })
+}
+
+table Piece        | typed: Str | plain: Str {
+  small_n          | "n"        | "n"
+  capital_n        | "N"        | "n"
+  n_with_tilde     | "Ñ"        | "ñ"
+  lone_tilde       | "\u{303}"  | "\u{303}"
+  space            | " "        | " "
+  no_break_space   | "\u{a0}"   | " "
+  line_break       | "\r\n"     | " "
+  zero_width_space | "\u{200b}" | ""
+  apostrophe       | "'"        | "'"
+  curly_apostrophe | "\u{2019}" | "'"
+  okina            | "\u{2bb}"  | "'"
+  apostrophe_and_n | "\u{149}"  | "'n"
+  backtick         | "`"        | "`"
+}
+
+type Pieces = List<Piece> where it.size <= 6
+type Counties = List<Pieces> where it.size <= 12
+
+test "a search finds just the counties that read the same, whenever they were saved" (
+  counties: Counties,
+) {
+  set_time_limit(5m)
+  spellings = counties.map(pieces => Spelling {
+    typed: pieces.map(piece => piece.typed).join(""),
+    plain: pieces.map(piece => piece.plain).join(""),
+  })
+
+  // A blank county is refused, both in a site and in a search.
+  expect_to_find_just_the_like(spellings.filter(one => not unicode.trim(one.typed).is_empty()))
+}
+
+test "every kind of white space and apostrophe counts as the plain one, whenever it was saved" {
+  spaces = List
+    .filled_by(0x1_0000, code => Char.of(u32(code)))
+    .filter_map(c => c)
+    .filter(c => c.is_space())
+  expect spaces.size == 25
+
+  expect_to_find_just_the_like(
+    spaces.map(c => Spelling { typed: "\u{200b}{c}San{c}\u{200b}{c}Juan", plain: "san juan" })
+      + "\u{2018}\u{2019}\u{2bb}\u{2bc}".char_list()
+        .map(c => Spelling { typed: "Kaua{c}i", plain: "kaua'i" })
+      + [
+        Spelling { typed: "Don\u{200b}\u{303}a Ana", plain: "doña ana" },
+        Spelling { typed: "Dona Ana", plain: "dona ana" },
+        Spelling { typed: "San\u{200b}Juan", plain: "sanjuan" },
+        Spelling { typed: "\u{149}", plain: "'n" },
+        Spelling { typed: "\u{200b}", plain: "" },
+      ]
+  )
 }
