@@ -14,7 +14,8 @@ None.
    adding or removing a system, changes a site's own details along with the repeater's or another
    site's.
 7. Only a trustee changes anything, and nobody outside the club sees anything.
-8. The key by which a search finds a site is made from the county that the site has now.
+8. A search finds a site by its county, whenever it was saved. The key that it goes by is made from
+   the county that the site has now.
 9. A token is never stored or logged, and only a trustee sees the accounts.
 10. Once a trustee's removal has been answered, nothing that they sent is saved.
 11. No change puts a link on its repeater's input or output, or either of those on a link.
@@ -62,9 +63,8 @@ None.
   `"ready": true`. Any other field that a PATCH leaves out keeps its value, but here rule 15 wins.
 - The plan's routes give 404 `no_such_system` for a system that isn't there. A PATCH of a site's
   part in the plan with neither `link_hz` nor `ready` gets 400, even if there's no such plan.
-- A county matches by its whole name, ignoring case, spaces at either end, and whether an accent
-  was typed apart from its letter.
 - A system's or a site's text can't be blank. An account's name can be, if it isn't empty.
+- A zero-width space isn't blank, so a county may have nothing else. A search for one finds it.
 - In the listing, a text that a spreadsheet would run, or would take for a number or a date in
   figures, begins with ', as =1+1, 007, 3-4 and 47.49,-121.95 do. A spreadsheet may still turn May
   5, Oct-1 or 1 PM into a date or a time. Excel also rounds a link of 100 GHz or more.

@@ -6,16 +6,20 @@ access tone. A trustee can plan a new pair, and cut over when the sites are read
 the systems, and the coordinator downloads a listing.
 
 ## Running it
-Build it with `stet build`, which writes tmp/main. It needs Postgres 14 or later, and makes its own
-tables. ADMIN_TOKEN, of at least 16 bytes, signs in as a trustee.
+Build it with `stet build`, which writes tmp/main. It needs a UTF8 database on Postgres 14 or
+later, and makes its own tables. ADMIN_TOKEN, of at least 16 bytes, signs in as a trustee.
 
     export ADMIN_TOKEN=$(openssl rand -hex 16)
     STET_MEMORY=512M DATABASE_URL=postgres://localhost/repeaters tmp/main &
 
 It listens on 127.0.0.1:8080, unless you set HOST or PORT. Set HOSTS to the names that it's called by.
 
-**To upgrade from a release without plans,** stop every old copy first. One that's still running
-would change links with no regard for a plan. It can't restart once the tables are upgraded.
+**To upgrade,** stop every old copy first. One that's still running would keep marks that it should
+clear, miss counties in searches, and get 500 when it saves some. If it's from before plans, it would
+also change links with no regard for a plan. It can't restart once the tables are upgraded.
+
+The upgrade keeps every mark, since nothing records what happened to a site after it was marked. So
+check a plan's older marks before its cutover.
 
 **Limit its memory** with STET_MEMORY, as above. Otherwise it may use all of the machine's or the
 container's. Each listing stays in memory until its client has read it, and 60 unread ones have held
@@ -76,6 +80,16 @@ clashes with the rest of its system or a quota gets 409, each with an `error` an
 | `70cm` | 420 to 450 | ±5 MHz |
 | `33cm` | 902 to 928 | -12 MHz, -25 MHz |
 | `23cm` | 1240 to 1300 | -12 MHz, -20 MHz |
+
+## Searching by county
+A county matches by its whole name, so other spellings, such as `King County` for `King` or
+`St. Marys` for `St. Mary's`, don't match. In both the search and the site's county:
+- Case is ignored, and so is whether an accent was typed apart from its letter.
+- A zero-width space (U+200B) is ignored, and so is white space at either end.
+- Any other run of white space counts as one space.
+- U+2018, U+2019, U+02BB and U+02BC count as a plain apostrophe.
+
+A county is still shown and listed as it was typed.
 
 ## Links
 A link has to be inside one of those seven bands, edges included, or above 1300 MHz. It needn't be
@@ -204,6 +218,7 @@ county, such as Doña Ana.
 - Which status and code a refusal gets, which site it names, and that no plan lists a site twice.
 - That a system saved before the rules for links is still shown, found, listed and removed, and that
   the upgrade leaves it with no plan and no site that needs retuning.
+- Which spellings of a county match, and that the upgrade refiles the sites that were already saved.
 - That the listing marks a text that a spreadsheet would run, or would take for a number or for a
   date in figures, and adds no ' after a comma. A date or a time with letters, such as May 5, isn't
   marked.

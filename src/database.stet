@@ -122,5 +122,33 @@ pub Migrations is db.Schema {
           add constraint links_are_apart unique (repeater_id, link_hz) deferrable initially deferred
         """,
     ),
+
+    // Each stored key is a `unicode.name_key`, and this takes the rest of `linked.county_key`'s
+    // steps. An older build would save keys that no search finds. So it mustn't start, and the last
+    // constraint refuses those keys from one that's still running.
+    db.step(
+      "fold_county_keys",
+      """
+        alter table site drop constraint has_its_county_key;
+        update site set county_key = normalize(
+          btrim(regexp_replace(
+            regexp_replace(
+              regexp_replace(county_key collate "C", '\\u200b', '', 'g'),
+              '[\\u2018\\u2019\\u02bb\\u02bc]', '''', 'g'),
+            '[ \\t-\\r\\u0085\\u00a0\\u1680\\u2000-\\u200a\\u2028\\u2029\\u202f\\u205f\\u3000]+',
+            ' ', 'g')),
+          nfc)
+        where county_key collate "C" ~ '[^ -~]|  ';
+        set constraints all immediate;
+        alter table site
+          add constraint has_its_county_key check (
+            county collate "C" !~ '^[ -~]*$'
+              or county_key = lower(btrim(regexp_replace(county collate "C", ' +', ' ', 'g')))),
+          add constraint has_a_folded_key check (
+            county_key collate "C" !~ '  |[\\u200b\\u2018\\u2019\\u02bb\\u02bc]'
+              and county_key collate "C"
+                !~ '[\\t-\\r\\u0085\\u00a0\\u1680\\u2000-\\u200a\\u2028\\u2029\\u202f\\u205f\\u3000]')
+        """,
+    ).block_rollback(),
   ]
 }

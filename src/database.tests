@@ -84,6 +84,17 @@ test "the database refuses an edit by hand that would part a county from its key
   })
 }
 
+test "the database refuses a key that an older build would make, and that no search would find" {
+  with_server(() => {
+    _ = set_up_system([420_100_000])
+    for county in ["san  juan", "doña  ana", "san\u{a0}juan", "king\u{200b}", "mary\u{2019}s"] {
+      expect not saves_by_hand("update site set county = {county}, county_key = {county}")
+    }
+
+    expect saves_by_hand("update site set county = 'San  Juan', county_key = 'san juan'")
+  })
+}
+
 test "the database accepts the server's key for any county, and a search finds it" {
   with_server(() => {
     path = set_up_system([420_100_000])

@@ -44,8 +44,22 @@ pub data Plan is Json, Row { output_hz: Hertz, offset_hz: Offset, tone_hz: Tone 
 // A site's part in its system's plan. It's kept with the site, so that it goes when the site does.
 pub data SitePlan is Row { listed_link_hz: Hertz? = none, ready: Bool = false }
 
-// Two spellings of a county have one key if they differ only in case, or in spaces at either end.
-pub fn county_key(county: Str) -> Text { unicode.name_key(county) }
+// Two spellings of a county have one key if they differ only in case, in zero-width spaces, in the
+// kind or amount of white space, in the kind of apostrophe, or in how an accent was typed.
+//
+// Keys are stored, so a change here needs a migration. "fold_county_keys" has the same steps, from
+// `name_key` on.
+pub fn county_key(county: Str) -> Text {
+  folded = unicode.name_key(county)
+    .replace("\u{200b}", "")
+    .replace("\u{2018}", "'")
+    .replace("\u{2019}", "'")
+    .replace("\u{2bb}", "'")
+    .replace("\u{2bc}", "'")
+
+  // A zero-width space may have parted an accent from its letter.
+  unicode.nfc(unicode.words(folded).join(" "))
+}
 
 // A system that doesn't exist has no repeater and no sites. The sites' keys are their ids.
 pub data System { repeater: Repeater? = none, sites: Map<Int, Site> = Map(), plan: Plan? = none }
@@ -135,9 +149,7 @@ pub fn System.plan_is_lawful(self) -> Bool {
 
 // Searches rest on this. It isn't part of `is_valid`, since a key that an edit by hand has left
 // stale shouldn't stop a trustee from changing the other sites.
-pub spec fn Site.has_its_county_key(self) -> Bool {
-  @county_key == unicode.name_key(@details.county)
-}
+pub spec fn Site.has_its_county_key(self) -> Bool { @county_key == county_key(@details.county) }
 
 // ## The rules for a link's frequency
 // These judge a change or a plan, and `is_valid` doesn't ask them of the links on the air. A system
