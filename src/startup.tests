@@ -32,3 +32,30 @@ test "an ADMIN_TOKEN of 16 bytes signs in, and nothing close to it does" {
     }
   })
 }
+
+const digits: Str = "0f1e2d3c4b5a69788796a5b4c3d2e1f0"
+
+fn expect_to_refuse(token: Str) {
+  Keys.put("ADMIN_TOKEN", token)
+  test_db.run(main.main, [], autostart: false, () => {
+    ended = run_command("")
+    expect ended.exit_code == 2 and ended.stderr.contains("ADMIN_TOKEN")
+    expect ended.stderr.contains("a space") or ended.stderr.contains("a control character")
+    expect not ended.stderr.contains(digits) and not has_tables()
+  })
+}
+
+fn expect_to_sign_in(token: Str) {
+  Keys.put("ADMIN_TOKEN", token)
+  test_db.run(main.main, [], () => {
+    expect with_token("admin", token).get("/accounts").status() == 200
+  })
+}
+
+test "the server doesn't start with an ADMIN_TOKEN that has a line ending or a space around it" {
+  expect_to_refuse(each("{digits}\n", "{digits}\r\n", "{digits} ", " {digits}"))
+}
+
+test "an ADMIN_TOKEN may have spaces inside it" {
+  expect_to_sign_in(each(digits, "correct horse battery staple"))
+}
