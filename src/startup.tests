@@ -2,6 +2,7 @@
 import keys { FakeKeys }
 import server/scenarios { run_command }
 import server/test_db
+import ./database
 import ./main
 import ./scenes { with_token }
 
@@ -47,7 +48,7 @@ fn expect_to_refuse(token: Str) {
 
 fn expect_to_sign_in(token: Str) {
   Keys.put("ADMIN_TOKEN", token)
-  test_db.run(main.main, [], () => {
+  test_db.run(main.main, database.Migrations.steps, () => {
     expect with_token("admin", token).get("/accounts").status() == 200
   })
 }
@@ -58,4 +59,18 @@ test "the server doesn't start with an ADMIN_TOKEN that has a line ending or a s
 
 test "an ADMIN_TOKEN may have spaces inside it" {
   expect_to_sign_in(each(digits, "correct horse battery staple"))
+}
+
+// A variable can't hold U+0000, so this starts after it.
+test "whatever character an ADMIN_TOKEN has, it's either refused at startup or signs in" {
+  set_time_limit(5m)
+  codes = List.filled_by(0xa1, at => at + 1) + [0x200b, 0x2028, 0x3000, 0xfeff]
+  c = Char.of(u32(each(codes))) else panic("each is a character")
+  token = each("{c}{digits}", "{digits}{c}{digits}", "{digits}{c}")
+  is_control = c is '\u{1}'..='\u{1f}' | '\u{7f}'..='\u{9f}'
+  if is_control or token.starts_with(" ") or token.ends_with(" ") {
+    expect_to_refuse(token)
+  } else {
+    expect_to_sign_in(token)
+  }
 }
