@@ -46,6 +46,9 @@ None.
   one's link may be on another's pair.
 - The service holds one club, and any trustee may change any system. Every member sees all of a
   system, including its link frequencies.
+- ADMIN_TOKEN is read only from the environment, and not from a file in /run/secrets. It's taken as
+  it's written, even if it begins with `hex:`, and has to be UTF-8. Only U+0020 counts as a space at
+  its ends, since a token with a no-break space can sign in.
 - An account outlives the trustee who added it, and nothing records who that was.
 - A read that began before its account was removed may still be answered. A write gets 401, or else
   the removal waits for it.

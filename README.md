@@ -7,7 +7,9 @@ the systems, and the coordinator downloads a listing.
 
 ## Running it
 Build it with `stet build`, which writes tmp/main. It needs a UTF8 database on Postgres 14 or
-later, and makes its own tables. ADMIN_TOKEN, of at least 16 bytes, signs in as a trustee.
+later, and makes its own tables. The environment variable ADMIN_TOKEN signs in as a trustee. The
+server refuses to start if that's under 16 bytes, begins or ends with a space, or has a control
+character anywhere, such as a newline.
 
     export ADMIN_TOKEN=$(openssl rand -hex 16)
     STET_MEMORY=512M DATABASE_URL=postgres://localhost/repeaters tmp/main &
@@ -19,7 +21,8 @@ clear, miss counties in searches, and get 500 when it saves some. If it's from b
 also change links with no regard for a plan. It can't restart once the tables are upgraded.
 
 The upgrade keeps every mark, since nothing records what happened to a site after it was marked. So
-check a plan's older marks before its cutover.
+check a plan's older marks before its cutover. If ADMIN_TOKEN was a file in /run/secrets, set the
+variable instead.
 
 **Limit its memory** with STET_MEMORY, as above. Otherwise it may use all of the machine's or the
 container's. Each listing stays in memory until its client has read it, and 60 unread ones have held
@@ -222,7 +225,7 @@ county, such as Doña Ana.
 - That the listing marks a text that a spreadsheet would run, or would take for a number or for a
   date in figures, and adds no ' after a comma. A date or a time with letters, such as May 5, isn't
   marked.
-- Signing in, roles, and refusing to start without an ADMIN_TOKEN of 16 bytes.
+- Signing in, roles, and refusing to start with an ADMIN_TOKEN that's short or couldn't sign in.
 - That removing a trustee waits for any change that they have under way, and stops any later one.
 - That no token is stored or logged, that a stranger can't tell when a system is added, and that
   only a trustee can tell when an account is.

@@ -6,4 +6,5 @@ limits src/main.stet
   may connect to $DATABASE_URL
 
   only src/access may use server/tables
+  only src/access may use settings.Secret.expose
   only src/stored may use db.unchecked

@@ -2,9 +2,11 @@
 
 import error
 import json { Json }
-import keys
+import settings
 import sql { Row }
+import unicode
 import server/auth
+import server/config
 import server/db { Tx }
 import server/http { SignedIn, Staff }
 import server/row_ids
@@ -31,13 +33,33 @@ pub type Trustee = Staff<Text>
 data TokenOwner is Row { id: Int, role: Role }
 const admin_id: Str = "admin"
 
-// The token in ADMIN_TOKEN signs in as a trustee who has no account, so that a club can't lock
-// itself out. Every other token is stored, as its hash.
-pub fn sign_in(request: http.SignInRequest, admin_token: keys.Key) -> auth.SignIn<Text> {
-  proof = auth.verify_key("ADMIN_TOKEN", request.bearer(), admin_token) catch e {
-    return auth.key_unavailable(e)
+// Fails if the token could be guessed, or if no request could carry it. It's read as a secret,
+// since a `keys.Key` doesn't show its characters.
+pub fn read_admin_token() -> config.Tokens {
+  secret = settings.secret("ADMIN_TOKEN") else fail config.invalid("ADMIN_TOKEN", "it isn't set")
+  token: Str = secret.expose()
+  if token.size < 16 {
+    fail config.invalid("ADMIN_TOKEN", "it's under 16 bytes, so it could be guessed")
   }
 
+  if token.starts_with(" ") or token.ends_with(" ") {
+    fail config.invalid("ADMIN_TOKEN", "it begins or ends with a space, so it couldn't sign in")
+  }
+
+  if token.chars.any(c => unicode.category(c) is :control) {
+    fail config.invalid(
+      "ADMIN_TOKEN",
+      "it has a control character, such as a newline, so it couldn't sign in",
+    )
+  }
+
+  config.token_from_env("ADMIN_TOKEN", owner: "ADMIN_TOKEN")
+}
+
+// The token in ADMIN_TOKEN signs in as a trustee who has no account, so that a club can't lock
+// itself out. Every other token is stored, as its hash.
+pub fn sign_in(request: http.SignInRequest, admin_token: config.Tokens) -> auth.SignIn<Text> {
+  proof = auth.verify_token(request.bearer(), admin_token)
   if proof is not none {
     return auth.by_proof_lookup(proof, _ => :found(copy admin_id, Int(Role.trustee)))
   }

@@ -3,8 +3,7 @@ import keys
 import sql
 import server/scenarios
 import server/test_db
-import ./main
-import ./scenes { admin, plan_json, refusal, set_up_system, test_keys, with_server }
+import ./scenes { admin, plan_json, refusal, set_up_system, test_keys, with_saved, with_server }
 
 with scenarios
 with Keys, keys.KeyChecks = test_keys()
@@ -133,7 +132,7 @@ const system_with_a_stale_key: Sql = """
 
 test "an upgrade mends a key that was already stale" {
   first_release = Migrations.steps[..8]
-  test_db.run(main.main, first_release, inserts: [system_with_a_stale_key], () => {
+  with_saved(first_release, [system_with_a_stale_key], () => {
     expect (count_in("Pierce"), count_in("King")) == (1, 0)
   })
 }

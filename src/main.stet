@@ -2,7 +2,6 @@
 // share the database. NOTES.md lists the rules that must always hold.
 
 import cores
-import keys
 import settings
 import server/config
 import server/db { Db }
@@ -44,11 +43,7 @@ fn add_routes(edit router: http.Router<Text>) {
 pub fn main() {
   host = settings.host("HOST") else "127.0.0.1"
   port = settings.port("PORT") else 8080
-  admin_token = Keys.get("ADMIN_TOKEN") else fail config.invalid("ADMIN_TOKEN", "it isn't set")
-  if not keys.has_min_size(admin_token, 16) {
-    fail config.invalid("ADMIN_TOKEN", "it's under 16 bytes, so it could be guessed")
-  }
-
+  admin_token = access.read_admin_token()
   http_config = http.Config { max_body: 65_536, staff_role: Int(Role.trustee) }
 
   // Check the settings first, since a migration can't be undone.

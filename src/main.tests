@@ -1,4 +1,5 @@
 // Tests of the whole server: who may call it, and what happens when calls race, repeat or crash.
+import keys
 import sql
 import tasks
 import server/access_test { Customer }
@@ -6,7 +7,8 @@ import server/request_search
 import server/scenarios { anonymous, wait }
 import server/test_db
 import ./scenes {
-  admin, enroll, plan_json, set_up_system, site_json, system_json, test_keys, with_server,
+  admin, enroll, plan_json, set_up_system, site_json, system_json, test_keys, with_saved,
+  with_server,
 }
 
 with scenarios
@@ -354,7 +356,7 @@ const all_but_one_system: Sql = """
   """
 
 test "when several systems ask for the last of the 200 places at once, one gets it" {
-  test_db.run(main, database.Migrations.steps, inserts: [all_but_one_system], () => {
+  with_saved(database.Migrations.steps, [all_but_one_system], () => {
     statuses =
       at_once(3, _ => admin().post("/systems", system_json([site_json(420_100_000)])).status())
     expect statuses.sorted() == [201, 409, 409] and row_counts() == (200, 200)

@@ -5,10 +5,9 @@ import sql
 import server/scenarios { Reply, kill, start }
 import server/test_db
 import ./database
-import ./main
 import ./scenes {
   admin, enroll, plan_json, refusal, set_up_system, site_json, system_json, test_keys,
-  with_old_system, with_server,
+  with_old_system, with_saved, with_server,
 }
 
 with scenarios
@@ -584,7 +583,7 @@ fn bands_found_on() -> List<Str> {
 
 test "a system from before plans is upgraded, and is found on its new band only after the cutover" {
   before_plans = database.Migrations.steps[..10]
-  test_db.run(main.main, before_plans, inserts: [system_with_an_old_link], () => {
+  with_saved(before_plans, [system_with_an_old_link], () => {
     expect shown().json_at("plan") == "null" and retuning() == "false"
     expect refusal(put_plan(plan_json([], 146_940_000, -600_000, "100.0"))) == "422 link_in_no_band"
     plan_and_mark(plan_json([(a, 444_100_000)], 146_940_000, -600_000, "100.0"), [a])

@@ -9,13 +9,17 @@ import ./database
 import ./main
 
 pub const admin_token: Str = "the admin's token for tests"
+pub const test_settings: [Str] = ["ADMIN_TOKEN={admin_token}"]
 
 // The test database accepts any client, so its password is empty.
-pub fn test_keys() -> FakeKeys {
-  FakeKeys.with_keys([("DATABASE_URL", "".bytes), ("ADMIN_TOKEN", admin_token.bytes)])
+pub fn test_keys() -> FakeKeys { FakeKeys.with_keys([("DATABASE_URL", "".bytes)]) }
+
+// The database starts with `migrations` and `rows`, and the server runs any later migrations.
+pub fn with_saved(migrations: [db.Step], rows: [Sql], scene: fn()) {
+  test_db.run(main.main, migrations, settings: test_settings, inserts: rows, scene)
 }
 
-pub fn with_server(scene: fn()) { test_db.run(main.main, database.Migrations.steps, scene) }
+pub fn with_server(scene: fn()) { with_saved(database.Migrations.steps, [], scene) }
 
 const old_system: Sql = """
   with added as (
@@ -30,9 +34,7 @@ const old_system: Sql = """
 
 // Starts with system 1 as an earlier release could save it. Site 1's link is on the output, site
 // 2's is on the input, and site 3's is on 420 Hz.
-pub fn with_old_system(scene: fn()) {
-  test_db.run(main.main, database.Migrations.steps, inserts: [old_system], scene)
-}
+pub fn with_old_system(scene: fn()) { with_saved(database.Migrations.steps, [old_system], scene) }
 
 pub fn with_token(name: Str, token: Str) -> TestClient {
   as_user(name).with_header("authorization", "Bearer {token}")

@@ -7,7 +7,9 @@ import server/scenarios { Reply, becomes_true, start }
 import server/test_db
 import ./database
 import ./main
-import ./scenes { admin, enroll, site_json, system_json, test_keys, with_server }
+import ./scenes {
+  admin, enroll, site_json, system_json, test_keys, test_settings, with_saved, with_server,
+}
 
 with scenarios
 with Keys, keys.KeyChecks = test_keys()
@@ -157,7 +159,7 @@ const steps_with_old_keys = 15
 
 test "an upgrade lets a search find the sites that were saved already, and keeps their marks" {
   old_steps = database.Migrations.steps[..steps_with_old_keys]
-  test_db.run(main.main, old_steps, inserts: [five_old_systems], () => {
+  with_saved(old_steps, [five_old_systems], () => {
     expect_the_five_to_be_found()
     expect admin().get("/systems/1").json_at("plan.sites.0.ready") == "true"
     for id in 1..=5 {
@@ -195,7 +197,7 @@ fn Spelling.reading(self) -> Text { unicode.nfd(@plain.words().list().join(" "))
 // Each is saved once before the upgrade and once after it, and is searched for both ways.
 fn expect_to_find_just_the_like(spellings: [Spelling]) {
   old_steps = database.Migrations.steps[..steps_with_old_keys]
-  test_db.run(main.main, old_steps, autostart: false, () => {
+  test_db.run(main.main, old_steps, autostart: false, settings: test_settings, () => {
     for at, spelling in spellings { save_the_old_way("{at + 1}", spelling.typed) }
     start([])
     expect becomes_true(1m, () => admin().get("/healthz").end is :status(200))

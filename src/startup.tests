@@ -1,13 +1,13 @@
 // Tests of what the server refuses to start with.
-import keys { FakeKeys }
+import keys
 import server/scenarios { run_command }
 import server/test_db
 import ./database
 import ./main
-import ./scenes { with_token }
+import ./scenes { test_keys, with_token }
 
 with scenarios
-with Keys, keys.KeyChecks = FakeKeys.with_keys([("DATABASE_URL", "".bytes)])
+with Keys, keys.KeyChecks = test_keys()
 
 fn has_tables() -> Bool {
   not test_db.rows("select tablename from pg_tables where schemaname = current_schema()").is_empty()
@@ -15,8 +15,8 @@ fn has_tables() -> Bool {
 
 test "the server doesn't start, or migrate, without an ADMIN_TOKEN of 16 bytes" {
   token: Str? = each(none, "", "15 bytes, short")
-  if token is some(text) { Keys.put("ADMIN_TOKEN", text) }
-  test_db.run(main.main, [], autostart: false, () => {
+  setting = token.map(text => "ADMIN_TOKEN={text}") else "OTHER_TOKEN=sixteen_bytes_ok"
+  test_db.run(main.main, [], autostart: false, settings: [setting], () => {
     ended = run_command("")
     expect ended.exit_code == 2 and ended.stderr.contains("ADMIN_TOKEN")
     expect not has_tables()
@@ -24,8 +24,7 @@ test "the server doesn't start, or migrate, without an ADMIN_TOKEN of 16 bytes" 
 }
 
 test "an ADMIN_TOKEN of 16 bytes signs in, and nothing close to it does" {
-  Keys.put("ADMIN_TOKEN", "sixteen_bytes_ok")
-  test_db.run(main.main, [], () => {
+  test_db.run(main.main, [], settings: ["ADMIN_TOKEN=sixteen_bytes_ok"], () => {
     expect has_tables()
     expect with_token("admin", "sixteen_bytes_ok").get("/accounts").status() == 200
     for guess in ["", "sixteen_bytes_o", "sixteen_bytes_ok!", "SIXTEEN_BYTES_OK"] {
@@ -37,8 +36,7 @@ test "an ADMIN_TOKEN of 16 bytes signs in, and nothing close to it does" {
 const digits: Str = "0f1e2d3c4b5a69788796a5b4c3d2e1f0"
 
 fn expect_to_refuse(token: Str) {
-  Keys.put("ADMIN_TOKEN", token)
-  test_db.run(main.main, [], autostart: false, () => {
+  test_db.run(main.main, [], autostart: false, settings: ["ADMIN_TOKEN={token}"], () => {
     ended = run_command("")
     expect ended.exit_code == 2 and ended.stderr.contains("ADMIN_TOKEN")
     expect ended.stderr.contains("a space") or ended.stderr.contains("a control character")
@@ -47,8 +45,7 @@ fn expect_to_refuse(token: Str) {
 }
 
 fn expect_to_sign_in(token: Str) {
-  Keys.put("ADMIN_TOKEN", token)
-  test_db.run(main.main, database.Migrations.steps, () => {
+  test_db.run(main.main, database.Migrations.steps, settings: ["ADMIN_TOKEN={token}"], () => {
     expect with_token("admin", token).get("/accounts").status() == 200
   })
 }
