@@ -61,7 +61,7 @@ None.
 - A plan may be the same as what's on the air. Its cutover then only clears `needs_retuning` for the
   ready sites, and removes the plan.
 - A PATCH of the system's pair or tone, or of a site's link, doesn't set `needs_retuning`.
-- A change on the air clears a mark even if it's a change to just what's planned.
+- A change on the air clears a mark even if the new pair, tone or link is the planned one.
 - A PATCH that gives a ready site a different planned link clears its mark, unless it also sends
   `"ready": true`. Any other field that a PATCH leaves out keeps its value, but here rule 15 wins.
 - The plan's routes give 404 `no_such_system` for a system that isn't there. A PATCH of a site's

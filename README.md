@@ -17,8 +17,8 @@ character anywhere, such as a newline.
 It listens on 127.0.0.1:8080, unless you set HOST or PORT. Set HOSTS to the names that it's called by.
 
 **To upgrade,** stop every old copy first. One that's still running would keep marks that it should
-clear, miss counties in searches, and get 500 when it saves some. If it's from before plans, it would
-also change links with no regard for a plan. It can't restart once the tables are upgraded.
+clear, miss counties in searches, and get 500 when it saves some. If it's from before plans, it
+would also change links with no regard for a plan. It can't restart once the tables are upgraded.
 
 The upgrade keeps every mark, since nothing records what happened to a site after it was marked. So
 check a plan's older marks before its cutover. If ADMIN_TOKEN was a file in /run/secrets, set the
@@ -178,8 +178,8 @@ are proved of every change too:
   adding or removing a system, and a cutover, which puts exactly the saved plan on the air.
 - It doesn't take a system past 100 sites.
 - A site is ready afterwards only if this change marked it, or if it was ready before with the same
-  pair, tone and link, both planned and on the air. A change that newly flags a site as
-  `needs_retuning` leaves it not ready.
+  pair, tone and link, both planned and on the air, and hasn't just been flagged `needs_retuning`
+  when it wasn't before.
 - A site that it adds or edits is filed for searches under the county that the site now has.
 
 These are proved of the edits that the routes call, which are in src/edits.stet:
@@ -217,7 +217,7 @@ county, such as Doña Ana.
 - The 50 tones, against a second listing.
 - Reading requests, merging a PATCH, replies, searches and the listing, which are compared with a
   plain list of systems on generated requests.
-- That a PATCH which sends `"needs_retuning": true` clears the mark of a site that's already flagged.
+- That sending `"needs_retuning": true` clears the mark of a site that's already flagged.
 - Which status and code a refusal gets, which site it names, and that no plan lists a site twice.
 - That a system saved before the rules for links is still shown, found, listed and removed, and that
   the upgrade leaves it with no plan and no site that needs retuning.

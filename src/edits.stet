@@ -86,7 +86,9 @@ pub fn set_repeater(edit system: System, repeater: Repeater) {
       and tones.standard.has(repeater.tone_hz)
       and ((old system).has_the_pair_of(repeater)
         or every _, site in (old system).sites { repeater.is_clear_of(site.details.link_hz) }))
-  claim if succeeds { system.repeater == repeater and system.sites_share_the_input() }
+  claim if succeeds {
+    system.repeater == repeater and system.sites_share_the_input()
+  }
 
   // No site is lost or gained, and each keeps its own details.
   claim every id: Int {

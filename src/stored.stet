@@ -124,10 +124,11 @@ fn keep_rules(
   }
 
   // Nor does a mark outlast a new flag, which the cutover would then clear.
-  claim if succeeds and mark is none {
+  claim if succeeds {
     every id, site in system.sites {
       if site.plan.ready and site.details.needs_retuning {
-        (old system).sites.get(id) is some(was) and was.details.needs_retuning
+        mark == Mark { site_id: id, ready: true }
+          or ((old system).sites.get(id) is some(was) and was.details.needs_retuning)
       }
     }
   }
