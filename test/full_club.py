@@ -5,7 +5,7 @@ from concurrent.futures import ThreadPoolExecutor
 
 TOKEN = "a token that only this script uses"
 SYSTEMS, SITES = 200, 100
-LONGEST = "\N{SATELLITE ANTENNA}" * 100
+LONGEST = "\N{SATELLITE ANTENNA}" * 97 + "\u2019,="
 
 
 def call(method, path, body=None):
@@ -150,8 +150,29 @@ def replan(full):
     assert json.loads(expect(200, "GET", path)) == before
 
 
+def reassign(full):
+    """Marks every site, and then clears the marks by a new link, a flag and a new tone."""
+    path = f"/systems/{full['id']}"
+    sites = json.loads(expect(200, "GET", path))["sites"]
+    for each in sites:
+        expect(200, "PATCH", f"{path}/plan/sites/{each['id']}", {"ready": True})
+
+    def unready():
+        planned = json.loads(expect(200, "GET", path))["plan"]["sites"]
+        return [each["site_id"] for each in planned if not each["ready"]]
+
+    moved, flagged = [each["id"] for each in sites if not each["enabled"]][-2:]
+    expect(200, "PATCH", f"{path}/sites/{moved}", {"link_hz": 432_000_000})
+    expect(200, "PATCH", f"{path}/sites/{flagged}", {"needs_retuning": True})
+    assert unready() == [moved, flagged]
+    expect(200, "PATCH", path, {"tone_hz": 103.5})
+    assert len(unready()) == SITES
+    assert b"site_not_ready" in expect(409, "POST", f"{path}/plan/cutover")
+
+
 def search():
-    path = f"/systems?band=2m&county={urllib.parse.quote(LONGEST)}"
+    plain = LONGEST.replace("\u2019", "'")
+    path = f"/systems?band=2m&county={urllib.parse.quote(plain)}"
     first = json.loads(expect(200, "GET", path))
     second = json.loads(expect(200, "GET", f"{path}&after={first['next']}"))
     assert len({each["id"] for each in first["items"] + second["items"]}) == SYSTEMS - 1
@@ -184,6 +205,7 @@ try:
     timed(download)
     timed(cut_over, full)
     timed(replan, full)
+    timed(reassign, full)
     expect(204, "DELETE", f"/systems/{full['id']}")
     expect(201, "POST", "/systems", system(1))
 finally:
