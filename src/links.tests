@@ -1,50 +1,37 @@
 // Tests of which frequencies a link may have, and of systems that were saved before those rules.
 import csv
 import keys
-import server/scenarios { Reply }
-import ./scenes { admin, refusal, site_json, system_json, test_keys, with_old_system, with_server }
+import server/scenarios
+import ./scenes { admin, refusal, site_json, system_json, test_keys, with_old_system }
+import ./system_one {
+  add_link, change_site, change_system, move_link, remove_site, shown, with_system,
+}
 
 with scenarios
 with Keys, keys.KeyChecks = test_keys()
 
-// System 1 sends on 444.1 MHz and listens on 449.1 MHz. Site 1 is enabled, and site 2 isn't.
 fn with_new_system(scene: fn()) {
-  with_server(() => {
-    sites = [site_json(420_100_000), site_json(447_200_000, enabled: false)]
-    body = system_json(sites, output_hz: 444_100_000, offset_hz: 5_000_000)
-    expect admin().post("/systems", body).status() == 201
-    scene()
-  })
+  with_system([site_json(420_100_000), site_json(447_200_000, enabled: false)], scene)
 }
 
-fn shown() -> Text { admin().get("/systems/1").body }
-
 fn shown_links() -> List<Int> {
-  reply = admin().get("/systems/1")
+  reply = shown()
   List.filled_by(reply.int_at("sites.size"), at => reply.int_at("sites.{at}.link_hz"))
 }
 
-fn add_link(link_hz: Int, enabled: Bool = true) -> Reply {
-  admin().post("/systems/1/sites", site_json(link_hz, enabled: enabled))
-}
-
-fn move_link(site_id: Int, link_hz: Int) -> Reply {
-  admin().patch("/systems/1/sites/{site_id}", "\{\"link_hz\":{link_hz}\}")
-}
-
 fn expect_pair_to_be_blocked(patch: Str, site_id: Int) {
-  before = shown()
-  reply = admin().patch("/systems/1", patch)
+  before = shown().body
+  reply = change_system(patch)
   expect refusal(reply) == "409 link_on_repeater_pair"
   expect reply.text_at("error") == "the link of site {site_id} is on that pair, so move it first"
-  expect shown() == before
+  expect shown().body == before
 }
 
 // ## The repeater's own pair
 
 test "a link can't be added on its repeater's output or input, or moved there" {
   with_new_system(() => {
-    before = shown()
+    before = shown().body
     for link_hz in [444_100_000, 449_100_000] {
       expect refusal(add_link(link_hz)) == "409 link_on_repeater_pair"
       expect refusal(add_link(link_hz, enabled: false)) == "409 link_on_repeater_pair"
@@ -52,7 +39,7 @@ test "a link can't be added on its repeater's output or input, or moved there" {
       expect refusal(move_link(2, link_hz)) == "409 link_on_repeater_pair"
     }
 
-    expect shown() == before
+    expect shown().body == before
     for link_hz in [449_125_000, 449_100_001, 444_099_999] {
       expect add_link(link_hz).status() == 201
     }
@@ -78,8 +65,8 @@ test "a new pair that lands on a link is refused until that link has moved" {
     expect_pair_to_be_blocked(`{"output_hz":447200000,"offset_hz":-5000000}`, 2)
 
     expect move_link(2, 420_200_000).status() == 200
-    expect admin().patch("/systems/1", assignment).status() == 200
-    expect shown().count(`"input_hz":447200000,"offset_hz":5000000,"tone_hz":67.0}`) == 2
+    expect change_system(assignment).status() == 200
+    expect shown().body.count(`"input_hz":447200000,"offset_hz":5000000,"tone_hz":67.0}`) == 2
   })
 }
 
@@ -95,7 +82,7 @@ test "of two sites that are in a pair's way, the lower id is given, whichever is
 
 test "a link in no band is refused in a new system, in a new site and in a change" {
   with_new_system(() => {
-    before = shown()
+    before = shown().body
     for link_hz in [
       420, 420_100, 27_999_999, 42_010_000, 121_500_000, 419_999_999, 450_000_001, 1_239_999_999,
     ] {
@@ -106,7 +93,7 @@ test "a link in no band is refused in a new system, in a new site and in a chang
       expect refusal(move_link(1, link_hz)) == "422 link_in_no_band"
     }
 
-    expect shown() == before and admin().get("/systems").int_at("items.size") == 1
+    expect shown().body == before and admin().get("/systems").int_at("items.size") == 1
   })
 }
 
@@ -139,7 +126,7 @@ test "an old system is shown, found, listed and removed with the links that it h
     rows = csv.rows(admin().get("/listing.csv").body, ',')
     expect rows.map(row => row[12]) == ["link_hz", "444100000", "449100000", "420"]
 
-    expect admin().delete("/systems/1/sites/2").status() == 204
+    expect remove_site(2).status() == 204
     expect admin().delete("/systems/1").status() == 204
   })
 }
@@ -147,12 +134,12 @@ test "an old system is shown, found, listed and removed with the links that it h
 test "an old system accepts a change that leaves its pair and its links as they are" {
   with_old_system(() => {
     new_tone = `{"output_hz":444100000,"offset_hz":5000000,"tone_hz":103.5}`
-    expect admin().patch("/systems/1", new_tone).status() == 200
+    expect change_system(new_tone).status() == 200
     for at, link_hz in shown_links() {
-      site = "/systems/1/sites/{at + 1}"
-      expect admin().patch(site, "\{\"antenna\":\"Dish\",\"link_hz\":{link_hz}\}").status() == 200
-      expect admin().patch(site, `{"enabled":false}`).status() == 200
-      expect admin().patch(site, `{"enabled":true}`).status() == 200
+      site_id = at + 1
+      expect change_site(site_id, "\{\"antenna\":\"Dish\",\"link_hz\":{link_hz}\}").status() == 200
+      expect change_site(site_id, `{"enabled":false}`).status() == 200
+      expect change_site(site_id, `{"enabled":true}`).status() == 200
     }
 
     expect add_link(420_300_000).status() == 201
@@ -182,7 +169,7 @@ test "an old link that's in no band can't move to another frequency that's in no
 test "an old system's new pair is compared with every link, even if half of it is as it was" {
   with_old_system(() => {
     expect_pair_to_be_blocked(`{"offset_hz":-5000000}`, 1)
-    expect admin().patch("/systems/1", `{"output_hz":443000000}`).status() == 200
+    expect change_system(`{"output_hz":443000000}`).status() == 200
     expect shown_links() == [444_100_000, 449_100_000, 420]
   })
 }

@@ -7,7 +7,10 @@ import server/test_db
 import ./database
 import ./scenes {
   admin, enroll, plan_json, refusal, set_up_system, site_json, system_json, test_keys,
-  with_old_system, with_saved, with_server,
+  with_old_system, with_saved,
+}
+import ./system_one {
+  add_link, change_site, change_system, move_link, remove_site, shown, with_system,
 }
 
 with scenarios
@@ -17,21 +20,16 @@ const a = 1
 const b = 2
 const c = 3
 
-// System 1 sends on 444.1 MHz and listens on 449.1 MHz. Sites A and B are enabled, and C isn't.
+// Sites A and B are enabled, and C isn't.
 fn with_three_sites(scene: fn()) {
-  with_server(() => {
-    sites = [site_json(420_100_000), site_json(447_200_000), site_json(420_300_000, enabled: false)]
-    body = system_json(sites, output_hz: 444_100_000, offset_hz: 5_000_000)
-    expect admin().post("/systems", body).status() == 201
-    scene()
-  })
+  sites = [site_json(420_100_000), site_json(447_200_000), site_json(420_300_000, enabled: false)]
+  with_system(sites, scene)
 }
 
 // Its input is 447.2 MHz, so B's link has to make way.
 fn plan_p() -> Text { plan_json([(b, 420_200_000)]) }
 
 fn put_plan(body: Str) -> Reply { admin().put("/systems/1/plan", body) }
-fn shown() -> Reply { admin().get("/systems/1") }
 
 // Returns one field of each item in a list of the system's, with spaces between them.
 fn column(list: Str, field: Str) -> Text {
@@ -41,16 +39,6 @@ fn column(list: Str, field: Str) -> Text {
 
 fn planned_links() -> Text { column("plan.sites", "link_hz") }
 fn marks() -> Text { column("plan.sites", "ready") }
-
-fn add_link(link_hz: Int) -> Reply { admin().post("/systems/1/sites", site_json(link_hz)) }
-
-fn change_site(site_id: Int, patch: Str) -> Reply {
-  admin().patch("/systems/1/sites/{site_id}", patch)
-}
-
-fn move_link(site_id: Int, link_hz: Int) -> Reply {
-  change_site(site_id, "\{\"link_hz\":{link_hz}\}")
-}
 
 fn send(site_id: Int, body: Str) -> Reply { admin().patch("/systems/1/plan/sites/{site_id}", body) }
 
@@ -151,7 +139,7 @@ test "a PATCH of the system leaves its plan alone, and may land on a planned lin
   with_three_sites(() => {
     plan = put_plan(plan_p()).json_at("plan")
     patch = `{"name":"W7XYZ","output_hz":420200000,"tone_hz":103.5}`
-    expect admin().patch("/systems/1", patch).json_at("plan") == plan
+    expect change_system(patch).json_at("plan") == plan
   })
 }
 
@@ -197,7 +185,7 @@ test "a link can't be added or moved where it would make the plan unlawful" {
     expect planned_links() == "420100000 420200000 420300000"
     expect refusal(add_link(447_200_000)) == "409 clashes_with_plan"
 
-    expect admin().delete("/systems/1/sites/{b}").status() == 204
+    expect remove_site(b).status() == 204
     expect add_link(420_200_000).status() == 201
     expect column("plan.sites", "site_id") == "1 3 4"
     expect planned_links() == "420100000 420300000 420200000"
@@ -504,7 +492,7 @@ test "the cutover waits for the enabled sites, and leaves a disabled one to be r
     expect mark(a).status() == 200
     expect_to_be_held_up_by(b)
     expect mark(b).status() == 200
-    expect admin().patch("/systems/1", `{"name":"W7XYZ"}`).status() == 200
+    expect change_system(`{"name":"W7XYZ"}`).status() == 200
 
     done = post_cutover()
     expect done.status() == 200 and done.body == shown().body
@@ -561,12 +549,12 @@ test "a site goes on needing retuning until a cutover that it's ready for" {
 test "the cutover goes by what's on the air by then" {
   with_three_sites(() => {
     plan_and_mark(present_pair_and_tone([]), [])
-    expect admin().patch("/systems/1", `{"tone_hz":103.5}`).status() == 200
+    expect change_system(`{"tone_hz":103.5}`).status() == 200
     expect_to_be_held_up_by(a)
 
     plan_and_mark(plan_p(), [])
     expect move_link(b, 420_200_000).status() == 200
-    expect admin().patch("/systems/1", `{"output_hz":442200000,"tone_hz":67.0}`).status() == 200
+    expect change_system(`{"output_hz":442200000,"tone_hz":67.0}`).status() == 200
     expect post_cutover().status() == 200 and retuning() == "false false false"
   })
 }
@@ -604,7 +592,6 @@ fn with_plain_links(scene: fn()) {
 }
 
 fn plan_q() -> Text { present_pair_and_tone([(a, 420_400_000)]) }
-fn change_system(patch: Str) -> Reply { admin().patch("/systems/1", patch) }
 
 test "a cutover doesn't undo a pair and a tone that were assigned after the marks" {
   with_plain_links(() => {
