@@ -3,6 +3,7 @@ import keys
 import sql
 import server/scenarios
 import server/test_db
+import ./old_data { Release, insert_system }
 import ./scenes { admin, plan_json, refusal, set_up_system, test_keys, with_saved, with_server }
 
 with scenarios
@@ -123,16 +124,9 @@ test "a stale key that the database can't see blocks no edit, and is mended with
   })
 }
 
-const system_with_a_stale_key: Sql = """
-  with added as (insert into repeater values (1, 'W7ABC', 146940000, -600000, 100.0))
-  insert into site values
-    (1, 1, 'Bald Hill', 'Pierce', 'king', 'Whip', 'Yagi', 420100000, true,
-      146340000, -600000, 100.0)
-  """
-
 test "an upgrade mends a key that was already stale" {
-  first_release = Migrations.steps[..8]
-  with_saved(first_release, [system_with_a_stale_key], () => {
+  saved = insert_system([420_100_000], county: "Pierce", county_key: "king")
+  with_saved(Release.first.migrations(), [saved], () => {
     expect (count_in("Pierce"), count_in("King")) == (1, 0)
   })
 }

@@ -2,7 +2,8 @@
 import csv
 import keys
 import server/scenarios
-import ./scenes { admin, refusal, site_json, system_json, test_keys, with_old_system }
+import ./old_data { with_old_system }
+import ./scenes { admin, refusal, site_json, system_json, test_keys }
 import ./system_one {
   add_link, change_site, change_system, move_link, remove_site, shown, with_system,
 }

@@ -1,11 +1,11 @@
 // Tests of the whole server: who may call it, and what happens when calls race, repeat or crash.
 import keys
-import sql
 import tasks
 import server/access_test { Customer }
 import server/request_search
 import server/scenarios { anonymous, wait }
 import server/test_db
+import ./old_data { insert_system }
 import ./scenes {
   admin, enroll, plan_json, set_up_system, site_json, system_json, test_keys, with_saved,
   with_server,
@@ -344,19 +344,9 @@ test "when two trustees remove each other at once, one stays" {
   })
 }
 
-const all_but_one_system: Sql = """
-  with added as (
-    insert into repeater (name, output_hz, offset_hz, tone_hz)
-    select 'W7ABC', 146940000, -600000, 100.0 from generate_series(1, 199) returning id)
-  insert into site (
-    repeater_id, location, county, county_key, antenna, link_path, link_hz, enabled, input_hz,
-    offset_hz, tone_hz)
-  select id, 'Hill', 'King', 'king', 'Whip', 'Yagi', 420100000, true, 146340000, -600000, 100.0
-  from added
-  """
-
 test "when several systems ask for the last of the 200 places at once, one gets it" {
-  with_saved(database.Migrations.steps, [all_but_one_system], () => {
+  all_but_one = List.filled(199, insert_system([420_100_000]))
+  with_saved(database.Migrations.steps, all_but_one, () => {
     statuses =
       at_once(3, _ => admin().post("/systems", system_json([site_json(420_100_000)])).status())
     expect statuses.sorted() == [201, 409, 409] and row_counts() == (200, 200)

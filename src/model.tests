@@ -5,7 +5,8 @@ import csv
 import json
 import keys
 import server/scenarios { Reply, kill, start }
-import ./scenes { admin, refusal, test_keys, with_old_system }
+import ./old_data { with_old_system }
+import ./scenes { admin, refusal, test_keys }
 
 with scenarios
 with Keys, keys.KeyChecks = test_keys()

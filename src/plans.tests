@@ -1,13 +1,11 @@
 // Tests of plans, from the first PUT to the cutover.
 import csv
 import keys
-import sql
 import server/scenarios { Reply, kill, start }
 import server/test_db
-import ./database
+import ./old_data { Release, insert_system, with_old_system }
 import ./scenes {
-  admin, enroll, plan_json, refusal, set_up_system, site_json, system_json, test_keys,
-  with_old_system, with_saved,
+  admin, enroll, plan_json, refusal, set_up_system, site_json, system_json, test_keys, with_saved,
 }
 import ./system_one {
   add_link, change_site, change_system, move_link, remove_site, shown, with_system,
@@ -559,19 +557,13 @@ test "the cutover goes by what's on the air by then" {
   })
 }
 
-const system_with_an_old_link: Sql = """
-  with added as (insert into repeater values (1, 'W7ABC', 444100000, 5000000, 100.0))
-  insert into site values
-    (1, 1, 'Bald Hill', 'King', 'king', 'Whip', 'Yagi', 420, true, 449100000, 5000000, 100.0)
-  """
-
 fn bands_found_on() -> List<Str> {
   ["2m", "70cm"].filter(band => admin().get("/systems?band={band}").int_at("items.size") == 1)
 }
 
 test "a system from before plans is upgraded, and is found on its new band only after the cutover" {
-  before_plans = database.Migrations.steps[..10]
-  with_saved(before_plans, [system_with_an_old_link], () => {
+  saved = insert_system([420], output_hz: 444_100_000, offset_hz: 5_000_000)
+  with_saved(Release.before_plans.migrations(), [saved], () => {
     expect shown().json_at("plan") == "null" and retuning() == "false"
     expect refusal(put_plan(plan_json([], 146_940_000, -600_000, "100.0"))) == "422 link_in_no_band"
     plan_and_mark(plan_json([(a, 444_100_000)], 146_940_000, -600_000, "100.0"), [a])

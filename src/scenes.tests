@@ -21,21 +21,6 @@ pub fn with_saved(migrations: [db.Step], rows: [Sql], scene: fn()) {
 
 pub fn with_server(scene: fn()) { with_saved(database.Migrations.steps, [], scene) }
 
-const old_system: Sql = """
-  with added as (
-    insert into repeater (name, output_hz, offset_hz, tone_hz)
-    values ('W7ABC', 444100000, 5000000, 100.0) returning id)
-  insert into site (
-    repeater_id, location, county, county_key, antenna, link_path, link_hz, enabled, input_hz,
-    offset_hz, tone_hz)
-  select id, 'Hill', 'King', 'king', 'Whip', 'Yagi', link_hz, true, 449100000, 5000000, 100.0
-  from added, unnest(array[444100000, 449100000, 420]) as link_hz
-  """
-
-// Starts with system 1 as an earlier release could save it. Site 1's link is on the output, site
-// 2's is on the input, and site 3's is on 420 Hz.
-pub fn with_old_system(scene: fn()) { with_saved(database.Migrations.steps, [old_system], scene) }
-
 pub fn with_token(name: Str, token: Str) -> TestClient {
   as_user(name).with_header("authorization", "Bearer {token}")
 }

@@ -5,8 +5,8 @@ import unicode
 import server/db
 import server/scenarios { Reply, becomes_true, start }
 import server/test_db
-import ./database
 import ./main
+import ./old_data { Release, insert_system }
 import ./scenes {
   admin, enroll, site_json, system_json, test_keys, test_settings, with_saved, with_server,
 }
@@ -140,26 +140,17 @@ test "a search finds a county that looks the same, which is still shown as it wa
   })
 }
 
-// Their keys are those that an earlier release made. The first has a plan, and its site is ready.
-const five_old_systems: Sql = """
-  with added as (
-    insert into repeater select n, n, 146940000, -600000, 100.0 from generate_series(1, 5) as n),
-  planned as (insert into plan values (1, 442200000, 5000000, 67.0))
-  insert into site (
-    id, repeater_id, location, county, county_key, antenna, link_path, link_hz, enabled, input_hz,
-    offset_hz, tone_hz, ready)
-  select n, n, 'Hill', county, lower(county collate "C"), 'Whip', 'Yagi', 420100000, true,
-    146340000, -600000, 100.0, n = 1
-  from unnest(array[
-    'St. Mary''s', 'Prince George\u{2019}s', 'San  Juan', 'San\u{a0}Juan', 'King \u{200b}'])
-    with ordinality as counties (county, n)
-  """
-
-const steps_with_old_keys = 15
+// Saves a system as an earlier release did, whose key for a county was its `unicode.name_key`.
+fn insert_with_old_key(name: Str, county: Str) -> Sql {
+  insert_system([420_100_000], name, county: county, county_key: unicode.name_key(county))
+}
 
 test "an upgrade lets a search find the sites that were saved already, and keeps their marks" {
-  old_steps = database.Migrations.steps[..steps_with_old_keys]
-  with_saved(old_steps, [five_old_systems], () => {
+  var saved = List<Sql>()
+  for at, county in five_counties { saved.push(insert_with_old_key("{at + 1}", county)) }
+  saved.push("insert into plan values (1, 442200000, 5000000, 67.0)")
+  saved.push("update site set ready = true where id = 1")
+  with_saved(Release.before_folded_keys.migrations(), saved, () => {
     expect_the_five_to_be_found()
     expect admin().get("/systems/1").json_at("plan.sites.0.ready") == "true"
     for id in 1..=5 {
@@ -170,25 +161,6 @@ test "an upgrade lets a search find the sites that were saved already, and keeps
   })
 }
 
-// Saves a system as an earlier release did, whose key for a county was its `unicode.name_key`.
-fn save_the_old_way(name: Str, county: Str) {
-  statement: Sql = """
-    with added as (
-      insert into repeater (name, output_hz, offset_hz, tone_hz)
-      values ({name}, 146940000, -600000, 100.0) returning id)
-    insert into site (
-      repeater_id, location, county, county_key, antenna, link_path, link_hz, enabled, input_hz,
-      offset_hz, tone_hz)
-    select id, 'Hill', {county}, {unicode.name_key(county)}, 'Whip', 'Yagi', 420100000, true,
-      146340000, -600000, 100.0
-    from added
-    """
-
-  with db.Pool = db.new_pool(), db.Db = test_db.of_scene() {
-    db.transaction(tx => tx.execute(db.unchecked(statement)))
-  }
-}
-
 // A way to type a county, and what it counts as in plain lower case.
 data Spelling { typed: Text, plain: Text }
 
@@ -196,9 +168,16 @@ fn Spelling.reading(self) -> Text { unicode.nfd(@plain.words().list().join(" "))
 
 // Each is saved once before the upgrade and once after it, and is searched for both ways.
 fn expect_to_find_just_the_like(spellings: [Spelling]) {
-  old_steps = database.Migrations.steps[..steps_with_old_keys]
+  old_steps = Release.before_folded_keys.migrations()
   test_db.run(main.main, old_steps, autostart: false, settings: test_settings, () => {
-    for at, spelling in spellings { save_the_old_way("{at + 1}", spelling.typed) }
+    with db.Pool = db.new_pool(), db.Db = test_db.of_scene() {
+      for at, spelling in spellings {
+        db.transaction(
+          tx => tx.execute(db.unchecked(insert_with_old_key("{at + 1}", spelling.typed)))
+        )
+      }
+    }
+
     start([])
     expect becomes_true(1m, () => admin().get("/healthz").end is :status(200))
     add_a_system_in_each(spellings.map(spelling => copy spelling.typed))
