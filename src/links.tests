@@ -1,9 +1,8 @@
 // Tests of which frequencies a link may have, and of systems that were saved before those rules.
-import csv
 import keys
 import server/scenarios
 import ./old_data { with_old_system }
-import ./scenes { admin, refusal, site_json, system_json, test_keys }
+import ./scenes { admin, listed, refusal, site_json, system_json, test_keys }
 import ./system_one {
   add_link, change_site, change_system, move_link, remove_site, shown, with_system,
 }
@@ -124,8 +123,7 @@ test "an old system is shown, found, listed and removed with the links that it h
   with_old_system(() => {
     expect shown_links() == [444_100_000, 449_100_000, 420]
     expect admin().get("/systems?band=70cm&county=king").int_at("items.0.id") == 1
-    rows = csv.rows(admin().get("/listing.csv").body, ',')
-    expect rows.map(row => row[12]) == ["link_hz", "444100000", "449100000", "420"]
+    expect listed("link_hz") == ["444100000", "449100000", "420"]
 
     expect remove_site(2).status() == 204
     expect admin().delete("/systems/1").status() == 204

@@ -1,13 +1,18 @@
 import json
 import keys
 import server/scenarios { Reply }
-import ./scenes { admin, enroll, set_up_system, site_json, system_json, test_keys, with_server }
+import ./scenes {
+  admin, cells_under, enroll, listed, set_up_system, site_json, system_json, test_keys, with_server,
+}
 
 with scenarios
 with Keys, keys.KeyChecks = test_keys()
 
 const headings = "system_id|system|band|output_hz|offset_hz|input_hz|tone_hz|site_id|location|county|antenna|link_path|link_hz|enabled|needs_retuning"
   + "|planned_output_hz|planned_offset_hz|planned_input_hz|planned_tone_hz|planned_link_hz|ready"
+
+// Each is a field of a site, and a column of the listing.
+const site_texts: [Str] = ["location", "county", "antenna", "link_path"]
 
 fn rows_of(reply: Reply) -> List<Text> { csv.rows(reply.body, ',').map(row => row.join("|")) }
 
@@ -39,8 +44,7 @@ test "the listing has every site, in order of output frequency" {
 test "a text stays in its cell, and can't run as a formula" {
   with_server(() => {
     _ = admin().post("/systems", system_json([site_json(420_100_000, "a,\"b\"\nc")], "=1+1"))
-    rows = csv.rows(admin().get("/listing.csv").body, ',')
-    expect rows.size == 2 and rows[1][1] == "'=1+1" and rows[1][9] == "a,\"b\"\nc"
+    expect listed("system") == ["'=1+1"] and listed("county") == ["a,\"b\"\nc"]
   })
 }
 
@@ -48,7 +52,7 @@ test "a text stays in its cell, and can't run as a formula" {
 fn expect_to_be_listed_as(text: Str, cell: Str) {
   quoted = json.quote(text)
   _ = admin().patch("/systems/1", "\{\"name\":{quoted}\}")
-  for field in ["location", "county", "antenna", "link_path"] {
+  for field in site_texts {
     _ = admin().patch("/systems/1/sites/1", "\{\"{field}\":{quoted}\}")
   }
 
@@ -120,9 +124,7 @@ fn usual_marks_in(text: Str) -> List<Int> {
 fn listing_of(texts: [Text]) -> Text {
   sites = List.filled_by(texts.size.ceil_div(4), n => {
     var site = json.object().put("link_hz", 420_000_000 + n)
-    for at, field in ["location", "county", "antenna", "link_path"] {
-      site = site.put(field, texts[(4 * n + at) % texts.size])
-    }
+    for at, field in site_texts { site = site.put(field, texts[(4 * n + at) % texts.size]) }
 
     site.finish()
   })
@@ -139,7 +141,7 @@ test "each short text has the csv library's marks, less those after a comma, and
   with_server(() => {
     texts = short_texts()
     listing = listing_of(texts)
-    cells = csv.rows(listing, ',')[1..].flat_map(row => copy row[8..12])
+    cells = cells_under(site_texts, listing).flat_map(row => copy row)
     for at, text in texts {
       wanted = usual_marks_in(text)
         .filter(mark => not text[..mark].replace("\"", "").replace("'", "").ends_with(","))

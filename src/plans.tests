@@ -1,11 +1,11 @@
 // Tests of plans, from the first PUT to the cutover.
-import csv
 import keys
 import server/scenarios { Reply, kill, start }
 import server/test_db
 import ./old_data { Release, insert_system, with_old_system }
 import ./scenes {
-  admin, enroll, plan_json, refusal, set_up_system, site_json, system_json, test_keys, with_saved,
+  admin, cells_under, enroll, plan_json, refusal, set_up_system, site_json, system_json, test_keys,
+  with_saved,
 }
 import ./system_one {
   add_link, change_site, change_system, move_link, remove_site, shown, with_system,
@@ -295,7 +295,12 @@ test "a site that's added later isn't ready, and a dropped plan's marks don't co
 
 // Returns each site's row of the listing, from its link on.
 fn row_endings() -> List<Text> {
-  csv.rows(admin().get("/listing.csv").body, ',')[1..].map(row => row[12..].join(","))
+  headings = [
+    "link_hz", "enabled", "needs_retuning", "planned_output_hz", "planned_offset_hz",
+    "planned_input_hz", "planned_tone_hz", "planned_link_hz", "ready",
+  ]
+
+  cells_under(headings, admin().get("/listing.csv").body).map(cells => cells.join(","))
 }
 
 test "the listing shows a plan and its marks, and keeps the order of what's on the air" {

@@ -1,4 +1,5 @@
 // Helpers for the tests that run the real server beside an empty database.
+import csv
 import json
 import keys { FakeKeys }
 import sql
@@ -83,3 +84,17 @@ pub fn set_up_system(links_hz: [Int]) -> Text {
 
 // Returns a refusal's status and code.
 pub fn refusal(reply: Reply) -> Text { "{reply.status()} {reply.text_at("code")}" }
+
+// Returns each site's row of a listing, with only the cells that are under `headings`.
+pub fn cells_under(headings: [Str], listing: Str) -> List<List<Text>> {
+  rows = csv.rows(listing, ',')
+  places = headings.map(
+    wanted => rows[0].find_where(heading => heading == wanted) else panic("no such column")
+  )
+  rows[1..].map(row => places.map(at => copy row[at]))
+}
+
+// Downloads the listing, and returns each site's cell in one column.
+pub fn listed(heading: Str) -> List<Text> {
+  cells_under([heading], admin().get("/listing.csv").body).flat_map(cells => copy cells)
+}

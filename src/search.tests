@@ -1,4 +1,3 @@
-import csv
 import keys
 import sql
 import unicode
@@ -8,7 +7,7 @@ import server/test_db
 import ./main
 import ./old_data { Release, insert_system }
 import ./scenes {
-  admin, enroll, site_json, system_json, test_keys, test_settings, with_saved, with_server,
+  admin, enroll, listed, site_json, system_json, test_keys, test_settings, with_saved, with_server,
 }
 
 with scenarios
@@ -122,8 +121,7 @@ fn expect_the_five_to_be_found() {
     expect admin().get("/systems/{at + 1}").text_at("sites.0.county") == county
   }
 
-  expect csv.rows(admin().get("/listing.csv").body, ',')[1..].map(row => copy row[9])
-    == five_counties
+  expect listed("county") == five_counties
 }
 
 fn add_a_system_in_each(counties: [Text]) {
