@@ -3,6 +3,11 @@ import keys
 import server/scenarios { Reply, kill, start }
 import server/test_db
 import ./old_data { Release, insert_system, with_old_system }
+import ./planning {
+  a, b, c, patch_in_plan, column, expect_to_be_held_up_by, mark, marks, new_pair_plan,
+  plan_and_mark, planned_links, post_cutover, put_plan, retuning, same_pair_plan,
+  with_b_out_of_the_way, with_three_sites,
+}
 import ./scenes {
   admin, cells_under, enroll, plan_json, refusal, set_up_system, site_json, system_json, test_keys,
   with_saved,
@@ -14,40 +19,25 @@ import ./system_one {
 with scenarios
 with Keys, keys.KeyChecks = test_keys()
 
-const a = 1
-const b = 2
-const c = 3
+// Returns each site's row of the listing, from its link on.
+fn row_endings() -> List<Text> {
+  headings = [
+    "link_hz", "enabled", "needs_retuning", "planned_output_hz", "planned_offset_hz",
+    "planned_input_hz", "planned_tone_hz", "planned_link_hz", "ready",
+  ]
 
-// Sites A and B are enabled, and C isn't.
-fn with_three_sites(scene: fn()) {
-  sites = [site_json(420_100_000), site_json(447_200_000), site_json(420_300_000, enabled: false)]
-  with_system(sites, scene)
+  cells_under(headings, admin().get("/listing.csv").body).map(cells => cells.join(","))
 }
 
-// Its input is 447.2 MHz, so B's link has to make way.
-fn plan_p() -> Text { plan_json([(b, 420_200_000)]) }
-
-fn put_plan(body: Str) -> Reply { admin().put("/systems/1/plan", body) }
-
-// Returns one field of each item in a list of the system's, with spaces between them.
-fn column(list: Str, field: Str) -> Text {
-  reply = shown()
-  List.filled_by(reply.int_at("{list}.size"), at => reply.json_at("{list}.{at}.{field}")).join(" ")
+fn plan_link(site_id: Int, link_hz: Int) -> Reply {
+  patch_in_plan(site_id, "\{\"link_hz\":{link_hz}\}")
 }
 
-fn planned_links() -> Text { column("plan.sites", "link_hz") }
-fn marks() -> Text { column("plan.sites", "ready") }
+fn unlist(site_id: Int) -> Reply { patch_in_plan(site_id, `{"link_hz":null}`) }
 
-fn send(site_id: Int, body: Str) -> Reply { admin().patch("/systems/1/plan/sites/{site_id}", body) }
-
-fn mark(site_id: Int, ready: Bool = true) -> Reply { send(site_id, "\{\"ready\":{ready}\}") }
-
-fn plan_and_mark(body: Str, site_ids: [Int]) {
-  expect put_plan(body).status() == 200
-  for id in site_ids { expect mark(id).status() == 200 }
+fn bands_found_on() -> List<Str> {
+  ["2m", "70cm"].filter(band => admin().get("/systems?band={band}").int_at("items.size") == 1)
 }
-
-fn post_cutover() -> Reply { admin().post("/systems/1/plan/cutover", "") }
 
 // ## The plan
 
@@ -56,7 +46,7 @@ test "a plan is shown to members, outlasts a restart, and changes nothing on the
     before = shown()
     expect before.json_at("plan") == "null"
 
-    saved = put_plan(plan_p())
+    saved = put_plan(new_pair_plan())
     expect saved.status() == 200
     plan = `{"band":"70cm","output_hz":442200000,"offset_hz":5000000,"input_hz":447200000,`
       + `"tone_hz":67.0,"sites":[{"site_id":1,"link_hz":420100000,"ready":false},`
@@ -73,7 +63,7 @@ test "a plan is shown to members, outlasts a restart, and changes nothing on the
 test "a plan that breaks a rule is refused, and leaves any earlier plan as it was" {
   has_a_plan = each(false, true)
   with_three_sites(() => {
-    if has_a_plan { expect put_plan(plan_p()).status() == 200 }
+    if has_a_plan { expect put_plan(new_pair_plan()).status() == 200 }
     before = shown().body
     only_b = [(b, 420_200_000)]
     for (body, expected) in [
@@ -97,9 +87,9 @@ test "a plan that breaks a rule is refused, and leaves any earlier plan as it wa
       plan_json([(b, 420_200_000), (a, 420_400_000), (b, 420_500_000)]),
       plan_json([(b, 0)]),
       plan_json(only_b, output_hz: Int.max_value()),
-      plan_p().replace(`"tone_hz":67.0,`, ""),
-      plan_p().replace(`"tone_hz"`, `"name":"W7XYZ","tone_hz"`),
-      plan_p().replace(`,"link_hz":420200000`, ""),
+      new_pair_plan().replace(`"tone_hz":67.0,`, ""),
+      new_pair_plan().replace(`"tone_hz"`, `"name":"W7XYZ","tone_hz"`),
+      new_pair_plan().replace(`,"link_hz":420200000`, ""),
     ] {
       expect put_plan(body).status() == 400
     }
@@ -113,7 +103,7 @@ test "a plan is only reached through its own system, and lists only that system'
     other_path = set_up_system([420_100_000])
     other = admin().get(other_path).body
     expect refusal(put_plan(plan_json([(b, 420_200_000), (4, 420_400_000)]))) == "404 no_such_site"
-    expect put_plan(plan_p()).status() == 200
+    expect put_plan(new_pair_plan()).status() == 200
     expect admin().get(other_path).body == other
     expect refusal(admin().delete("{other_path}/plan")) == "404 no_plan"
     expect refusal(admin().put("/systems/9/plan", plan_json([]))) == "404 no_such_system"
@@ -135,7 +125,7 @@ test "an unlisted site's planned link follows its link, and a listed site's does
 
 test "a PATCH of the system leaves its plan alone, and may land on a planned link" {
   with_three_sites(() => {
-    plan = put_plan(plan_p()).json_at("plan")
+    plan = put_plan(new_pair_plan()).json_at("plan")
     patch = `{"name":"W7XYZ","output_hz":420200000,"tone_hz":103.5}`
     expect change_system(patch).json_at("plan") == plan
   })
@@ -144,12 +134,12 @@ test "a PATCH of the system leaves its plan alone, and may land on a planned lin
 test "a plan is dropped once, or goes with its system" {
   with_three_sites(() => {
     before = shown().body
-    expect put_plan(plan_p()).status() == 200
+    expect put_plan(new_pair_plan()).status() == 200
     expect admin().delete("/systems/1/plan").status() == 204
     expect shown().body == before
     expect refusal(admin().delete("/systems/1/plan")) == "404 no_plan"
 
-    expect put_plan(plan_p()).status() == 200
+    expect put_plan(new_pair_plan()).status() == 200
     expect admin().delete("/systems/1").status() == 204
     expect test_db.rows("select repeater_id from plan").is_empty()
   })
@@ -171,7 +161,7 @@ test "an old link gets no allowance in a plan, even if the pair and the link sta
 
 test "a link can't be added or moved where it would make the plan unlawful" {
   with_three_sites(() => {
-    before = put_plan(plan_p()).body
+    before = put_plan(new_pair_plan()).body
     for link_hz in [442_200_000, 420_200_000] {
       for reply in [add_link(link_hz), move_link(a, link_hz), move_link(c, link_hz)] {
         expect refusal(reply) == "409 clashes_with_plan"
@@ -193,7 +183,7 @@ test "a link can't be added or moved where it would make the plan unlawful" {
 
 test "a change that's unlawful on the air gets its own code, even if it also clashes" {
   with_three_sites(() => {
-    expect put_plan(plan_p()).status() == 200
+    expect put_plan(new_pair_plan()).status() == 200
     expect refusal(add_link(447_200_000)) == "409 link_frequency_taken"
     expect refusal(move_link(a, 420_300_000)) == "409 link_frequency_taken"
     expect refusal(change_site(a, `{"link_hz":420200000,"needs_retuning":true}`))
@@ -209,7 +199,7 @@ test "a change that's unlawful on the air gets its own code, even if it also cla
 
 test "a dropped plan keeps no link from a frequency" {
   with_three_sites(() => {
-    expect put_plan(plan_p()).status() == 200
+    expect put_plan(new_pair_plan()).status() == 200
     expect admin().delete("/systems/1/plan").status() == 204
     expect add_link(442_200_000).status() == 201 and move_link(a, 420_200_000).status() == 200
   })
@@ -221,7 +211,7 @@ test "a site is marked and unmarked by itself, and only while there's a plan" {
   with_three_sites(() => {
     _ = set_up_system([420_100_000])
     expect refusal(mark(a)) == "404 no_plan"
-    before = put_plan(plan_p()).body
+    before = put_plan(new_pair_plan()).body
     expect mark(b).body == shown().body and marks() == "false true false"
     expect mark(b).status() == 200 and marks() == "false true false"
     expect mark(b, ready: false).body == before
@@ -230,7 +220,7 @@ test "a site is marked and unmarked by itself, and only while there's a plan" {
     expect refusal(admin().patch("/systems/9/plan/sites/1", `{"ready":true}`))
       == "404 no_such_system"
     for body in [`{}`, `{"ready":null}`, `{"ready":"yes"}`, `{"ready":true,"enabled":false}`] {
-      expect admin().patch("/systems/1/plan/sites/1", body).status() == 400
+      expect patch_in_plan(a, body).status() == 400
     }
 
     expect change_site(a, `{"ready":true}`).status() == 400
@@ -240,8 +230,8 @@ test "a site is marked and unmarked by itself, and only while there's a plan" {
 
 test "a mark is lost when the planned pair, the planned tone or its planned link changes" {
   with_three_sites(() => {
-    plan_and_mark(plan_p(), [a, b, c])
-    expect put_plan(plan_p()).status() == 200
+    plan_and_mark(new_pair_plan(), [a, b, c])
+    expect put_plan(new_pair_plan()).status() == 200
     expect change_site(a, `{"antenna":"Whip"}`).status() == 200
     expect marks() == "true true true"
 
@@ -259,7 +249,7 @@ test "a mark is lost when the planned pair, the planned tone or its planned link
 test "either half of a new pair clears every mark" {
   (output_hz, offset_hz) = each((442_300_000, 5_000_000), (442_200_000, -5_000_000))
   with_three_sites(() => {
-    plan_and_mark(plan_p(), [a, b, c])
+    plan_and_mark(new_pair_plan(), [a, b, c])
     expect put_plan(plan_json([(b, 420_200_000)], output_hz, offset_hz)).status() == 200
     expect marks() == "false false false"
   })
@@ -267,7 +257,7 @@ test "either half of a new pair clears every mark" {
 
 test "a mark goes by the planned link's value, and not by whether it's listed" {
   with_three_sites(() => {
-    plan_and_mark(plan_p(), [a, b, c])
+    plan_and_mark(new_pair_plan(), [a, b, c])
     expect put_plan(plan_json([(a, 420_100_000), (b, 420_200_000)])).status() == 200
     expect change_site(c, `{"link_hz":420300000,"enabled":true}`).status() == 200
     expect refusal(move_link(c, 442_200_000)) == "409 clashes_with_plan"
@@ -286,21 +276,11 @@ test "a mark goes by the planned link's value, and not by whether it's listed" {
 
 test "a site that's added later isn't ready, and a dropped plan's marks don't come back" {
   with_three_sites(() => {
-    plan_and_mark(plan_p(), [a, b, c])
+    plan_and_mark(new_pair_plan(), [a, b, c])
     expect add_link(420_400_000).status() == 201 and marks() == "true true true false"
     expect admin().delete("/systems/1/plan").status() == 204
-    expect put_plan(plan_p()).status() == 200 and marks() == "false false false false"
+    expect put_plan(new_pair_plan()).status() == 200 and marks() == "false false false false"
   })
-}
-
-// Returns each site's row of the listing, from its link on.
-fn row_endings() -> List<Text> {
-  headings = [
-    "link_hz", "enabled", "needs_retuning", "planned_output_hz", "planned_offset_hz",
-    "planned_input_hz", "planned_tone_hz", "planned_link_hz", "ready",
-  ]
-
-  cells_under(headings, admin().get("/listing.csv").body).map(cells => cells.join(","))
 }
 
 test "the listing shows a plan and its marks, and keeps the order of what's on the air" {
@@ -309,7 +289,7 @@ test "the listing shows a plan and its marks, and keeps the order of what's on t
       .post("/systems", system_json([site_json(420_900_000)], "UHF", 443_000_000, 5_000_000))
     before = row_endings()
     expect before[1] == "420100000,yes,no,,,,,,"
-    plan_and_mark(plan_p(), [a])
+    plan_and_mark(new_pair_plan(), [a])
     expect admin().get("/listing.csv").body.contains(",447200000,67.0,420100000,yes\r\n")
     expect row_endings() == [
       "420900000,yes,no,,,,,,",
@@ -327,12 +307,9 @@ test "the listing shows a plan and its marks, and keeps the order of what's on t
 
 // ## One site's planned link
 
-fn plan_link(site_id: Int, link_hz: Int) -> Reply { send(site_id, "\{\"link_hz\":{link_hz}\}") }
-fn unlist(site_id: Int) -> Reply { send(site_id, `{"link_hz":null}`) }
-
 test "one site's planned link is changed by itself, until a PUT replaces the list" {
   with_three_sites(() => {
-    plan_and_mark(plan_p(), [b])
+    plan_and_mark(new_pair_plan(), [b])
     before = shown().body
     changed = plan_link(a, 420_400_000)
     expect changed.status() == 200 and changed.body == shown().body
@@ -340,14 +317,14 @@ test "one site's planned link is changed by itself, until a PUT replaces the lis
       == before.replace(`"site_id":1,"link_hz":420100000`, `"site_id":1,"link_hz":420400000`)
     expect planned_links() == "420400000 420200000 420300000" and marks() == "false true false"
     expect row_endings()[0] == "420100000,yes,no,442200000,5000000,447200000,67.0,420400000,no"
-    expect put_plan(plan_p()).body == before
+    expect put_plan(new_pair_plan()).body == before
   })
 }
 
 test "a planned link is judged as a PUT would judge it, and a refusal saves neither field" {
   was_ready = each(false, true)
   with_three_sites(() => {
-    plan_and_mark(plan_p(), [])
+    plan_and_mark(new_pair_plan(), [])
     before = mark(a, was_ready).body
     for (link_hz, expected) in [
       (420_200_000, "409 link_frequency_taken"),
@@ -358,7 +335,8 @@ test "a planned link is judged as a PUT would judge it, and a refusal saves neit
     ] {
       expect refusal(put_plan(plan_json([(a, link_hz), (b, 420_200_000)]))) == expected
       expect refusal(plan_link(a, link_hz)) == expected
-      expect refusal(send(a, "\{\"link_hz\":{link_hz},\"ready\":{not was_ready}\}")) == expected
+      expect refusal(patch_in_plan(a, "\{\"link_hz\":{link_hz},\"ready\":{not was_ready}\}"))
+        == expected
       expect shown().body == before
     }
 
@@ -368,7 +346,7 @@ test "a planned link is judged as a PUT would judge it, and a refusal saves neit
 
 test "a number lists a site, even if it's the link on the air, and null takes it off the list" {
   with_three_sites(() => {
-    plan_and_mark(plan_p(), [])
+    plan_and_mark(new_pair_plan(), [])
     expect plan_link(a, 420_100_000).status() == 200 and move_link(a, 420_150_000).status() == 200
     expect planned_links() == "420100000 420200000 420300000"
 
@@ -383,7 +361,7 @@ test "a number lists a site, even if it's the link on the air, and null takes it
 
 test "a site stays listed if its link on the air wouldn't suit the plan" {
   with_three_sites(() => {
-    plan_and_mark(plan_p(), [])
+    plan_and_mark(new_pair_plan(), [])
     expect refusal(unlist(b)) == "409 link_on_repeater_pair"
     expect planned_links() == "420100000 420200000 420300000"
 
@@ -406,8 +384,8 @@ test "an old link can't come back into a plan by its site leaving the list" {
 
 test "a link and a mark are sent together, and the cutover uses that link" {
   with_three_sites(() => {
-    plan_and_mark(plan_p(), [])
-    expect send(a, `{"link_hz":420400000,"ready":true}`).status() == 200
+    plan_and_mark(new_pair_plan(), [])
+    expect patch_in_plan(a, `{"link_hz":420400000,"ready":true}`).status() == 200
     expect marks() == "true false false"
     expect mark(b).status() == 200 and planned_links() == "420400000 420200000 420300000"
     expect post_cutover().status() == 200
@@ -418,7 +396,7 @@ test "a link and a mark are sent together, and the cutover uses that link" {
 
 test "a ready site loses its mark just when its planned link changes, unless it's marked again" {
   with_three_sites(() => {
-    plan_and_mark(plan_p(), [a, b, c])
+    plan_and_mark(new_pair_plan(), [a, b, c])
     for (body, is_ready) in [
       (`{"link_hz":null}`, true),
       (`{"link_hz":420100000}`, true),
@@ -432,7 +410,7 @@ test "a ready site loses its mark just when its planned link changes, unless it'
       (`{"link_hz":null,"ready":true}`, true),
       (`{"link_hz":420400000}`, false),
     ] {
-      expect send(a, body).status() == 200 and marks() == "{is_ready} true true"
+      expect patch_in_plan(a, body).status() == 200 and marks() == "{is_ready} true true"
     }
 
     expect_to_be_held_up_by(a)
@@ -442,7 +420,7 @@ test "a ready site loses its mark just when its planned link changes, unless it'
 test "a planned link has to be well formed, from a trustee, and for a site in a plan" {
   with_three_sites(() => {
     _ = set_up_system([420_100_000])
-    before = put_plan(plan_p()).body
+    before = put_plan(new_pair_plan()).body
     for body in [
       `{}`,
       `{"link_hz":0}`,
@@ -450,7 +428,7 @@ test "a planned link has to be well formed, from a trustee, and for a site in a 
       `{"link_hz":"420400000"}`,
       `{"link_hz":9223372036854775807}`,
     ] {
-      expect send(a, body).status() == 400
+      expect patch_in_plan(a, body).status() == 400
     }
 
     body = `{"link_hz":420400000}`
@@ -458,39 +436,25 @@ test "a planned link has to be well formed, from a trustee, and for a site in a 
       expect client.patch("/systems/1/plan/sites/1", body).status() == 403
     }
 
-    expect refusal(send(4, body)) == "404 no_such_site"
+    expect refusal(patch_in_plan(4, body)) == "404 no_such_site"
     expect refusal(admin().patch("/systems/9/plan/sites/1", body)) == "404 no_such_system"
     expect shown().body == before
 
     expect admin().delete("/systems/1/plan").status() == 204
-    for reply in [send(a, body), unlist(a), send(4, body)] {
+    for reply in [patch_in_plan(a, body), unlist(a), patch_in_plan(4, body)] {
       expect refusal(reply) == "404 no_plan"
     }
 
-    expect send(a, `{}`).status() == 400
+    expect patch_in_plan(a, `{}`).status() == 400
   })
 }
 
 // ## The cutover
 
-fn expect_to_be_held_up_by(site_id: Int) {
-  before = shown().body
-  reply = post_cutover()
-  expect refusal(reply) == "409 site_not_ready"
-  expect reply.text_at("error") == "site {site_id} isn't ready, so mark it or disable it first"
-  expect shown().body == before
-}
-
-fn retuning() -> Text { column("sites", "needs_retuning") }
-
-fn present_pair_and_tone(links: [(Int, Int)]) -> Text {
-  plan_json(links, 444_100_000, 5_000_000, "100.0")
-}
-
 test "the cutover waits for the enabled sites, and leaves a disabled one to be retuned" {
   with_three_sites(() => {
     expect refusal(post_cutover()) == "404 no_plan"
-    plan_and_mark(plan_p(), [])
+    plan_and_mark(new_pair_plan(), [])
     expect_to_be_held_up_by(a)
     expect mark(a).status() == 200
     expect_to_be_held_up_by(b)
@@ -516,7 +480,7 @@ test "the cutover waits for the enabled sites, and leaves a disabled one to be r
 test "two links swap, and a site that nothing changes for needn't be ready" {
   with_three_sites(() => {
     expect change_site(c, `{"enabled":true}`).status() == 200
-    plan_and_mark(present_pair_and_tone([(a, 447_200_000), (b, 420_100_000)]), [a])
+    plan_and_mark(same_pair_plan([(a, 447_200_000), (b, 420_100_000)]), [a])
     expect_to_be_held_up_by(b)
     expect mark(b).status() == 200 and post_cutover().status() == 200
     expect column("sites", "link_hz") == "447200000 420100000 420300000"
@@ -542,28 +506,24 @@ test "a new output, offset or tone by itself holds up the cutover" {
 test "a site goes on needing retuning until a cutover that it's ready for" {
   with_three_sites(() => {
     expect change_site(c, `{"needs_retuning":true}`).status() == 200
-    plan_and_mark(present_pair_and_tone([]), [])
+    plan_and_mark(same_pair_plan([]), [])
     expect post_cutover().status() == 200 and retuning() == "false false true"
-    plan_and_mark(present_pair_and_tone([]), [c])
+    plan_and_mark(same_pair_plan([]), [c])
     expect post_cutover().status() == 200 and retuning() == "false false false"
   })
 }
 
 test "the cutover goes by what's on the air by then" {
   with_three_sites(() => {
-    plan_and_mark(present_pair_and_tone([]), [])
+    plan_and_mark(same_pair_plan([]), [])
     expect change_system(`{"tone_hz":103.5}`).status() == 200
     expect_to_be_held_up_by(a)
 
-    plan_and_mark(plan_p(), [])
+    plan_and_mark(new_pair_plan(), [])
     expect move_link(b, 420_200_000).status() == 200
     expect change_system(`{"output_hz":442200000,"tone_hz":67.0}`).status() == 200
     expect post_cutover().status() == 200 and retuning() == "false false false"
   })
-}
-
-fn bands_found_on() -> List<Str> {
-  ["2m", "70cm"].filter(band => admin().get("/systems?band={band}").int_at("items.size") == 1)
 }
 
 test "a system from before plans is upgraded, and is found on its new band only after the cutover" {
@@ -580,19 +540,9 @@ test "a system from before plans is upgraded, and is found on its new band only 
 
 // ## What happens to a site after it's marked
 
-// B's link is on 420.2 MHz here, so no link is in the way of a plan that lists none.
-fn with_plain_links(scene: fn()) {
-  with_three_sites(() => {
-    expect move_link(b, 420_200_000).status() == 200
-    scene()
-  })
-}
-
-fn plan_q() -> Text { present_pair_and_tone([(a, 420_400_000)]) }
-
 test "a cutover doesn't undo a pair and a tone that were assigned after the marks" {
-  with_plain_links(() => {
-    plan_and_mark(plan_q(), [a, b])
+  with_b_out_of_the_way(() => {
+    plan_and_mark(same_pair_plan([(a, 420_400_000)]), [a, b])
     assigned = change_system(`{"output_hz":442200000,"tone_hz":103.5}`)
     expect assigned.status() == 200 and marks() == "false false false"
     expect assigned.int_at("plan.output_hz") == 444_100_000
@@ -607,8 +557,8 @@ test "a cutover doesn't undo a pair and a tone that were assigned after the mark
 }
 
 test "a mark is lost just when its site's pair, tone or link on the air gets a different value" {
-  with_plain_links(() => {
-    plan_and_mark(plan_q(), [a, b, c])
+  with_b_out_of_the_way(() => {
+    plan_and_mark(same_pair_plan([(a, 420_400_000)]), [a, b, c])
     expect change_system(`{"name":"W7XYZ"}`).status() == 200
     expect change_system(`{"output_hz":444100000,"tone_hz":100.0}`).status() == 200
     expect change_system(`{"tone_hz":100.1}`).status() == 422
@@ -626,7 +576,7 @@ test "a mark is lost just when its site's pair, tone or link on the air gets a d
 
 test "a cutover doesn't forget that a site was flagged after its mark" {
   is_marked_again = each(false, true)
-  with_plain_links(() => {
+  with_b_out_of_the_way(() => {
     plan_and_mark(plan_json([]), [a, b])
     expect change_site(b, `{"enabled":false,"needs_retuning":true}`).status() == 200
     expect marks() == "true false false"
@@ -640,7 +590,7 @@ test "a cutover doesn't forget that a site was flagged after its mark" {
 }
 
 test "a PATCH that says a site needs retuning clears its mark, even if it was flagged already" {
-  with_plain_links(() => {
+  with_b_out_of_the_way(() => {
     plan_and_mark(plan_json([]), [])
     expect change_site(c, `{"needs_retuning":true}`).status() == 200
     expect mark(a).status() == 200 and mark(c).status() == 200
