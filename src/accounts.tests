@@ -1,3 +1,4 @@
+import json
 import keys
 import tasks
 import server/scenarios { anonymous, wait }
@@ -29,6 +30,31 @@ test "a removed account's token stops working" {
     expect tru.get("/accounts").status() == 401
     expect admin().delete("/accounts/1").status() == 404
     expect admin().get("/accounts").int_at("items.size") == 1
+  })
+}
+
+test "an account outlives the trustee who added it" {
+  with_server(() => {
+    tru = enroll("tru", "trustee")
+    token = tru.post("/accounts", `{"name":"cora","role":"coordinator"}`).text_at("token")
+    expect admin().delete("/accounts/1").status() == 204
+    expect tru.get("/listing.csv").status() == 401
+    expect with_token("cora", token).get("/listing.csv").status() == 200
+  })
+}
+
+test "an account has one of the three roles, and a name of 1 to 100 characters that may be blank" {
+  with_server(() => {
+    for (name, role, status) in [
+      (" ", "member", 201),
+      ("x".repeat(100), "member", 201),
+      ("", "member", 400),
+      ("x".repeat(101), "member", 400),
+      ("Ann", "admin", 400),
+    ] {
+      body = json.object().put("name", name).put("role", role).finish()
+      expect admin().post("/accounts", body).status() == status
+    }
   })
 }
 

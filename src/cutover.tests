@@ -3,11 +3,11 @@ import keys
 import server/scenarios
 import ./old_data { Release, insert_system }
 import ./planning {
-  a, b, c, column, expect_to_be_held_up_by, mark, new_pair_plan, plan_and_mark, post_cutover,
-  put_plan, retuning, same_pair_plan, with_three_sites,
+  a, b, c, column, expect_to_be_held_up_by, mark, marks, new_pair_plan, plan_and_mark, post_cutover,
+  put_plan, retuning, same_pair_plan, with_b_out_of_the_way, with_three_sites,
 }
 import ./scenes { admin, plan_json, refusal, test_keys, with_saved }
-import ./system_one { change_site, change_system, move_link, shown }
+import ./system_one { add_link, change_site, change_system, move_link, remove_site, shown }
 
 with scenarios
 with Keys, keys.KeyChecks = test_keys()
@@ -88,6 +88,46 @@ test "the cutover goes by what's on the air by then" {
     expect move_link(b, 420_200_000).status() == 200
     expect change_system(`{"output_hz":442200000,"tone_hz":67.0}`).status() == 200
     expect post_cutover().status() == 200 and retuning() == "false false false"
+  })
+}
+
+test "a site that was flagged before the pair changed on the air stays flagged, though it was ready" {
+  with_b_out_of_the_way(() => {
+    expect change_site(c, `{"needs_retuning":true}`).status() == 200
+    plan_and_mark(plan_json([]), [a, b, c])
+    expect change_system(`{"output_hz":442200000,"tone_hz":67.0}`).status() == 200
+    expect marks() == "false false false"
+    expect post_cutover().status() == 200 and retuning() == "false false true"
+  })
+}
+
+test "a site that's added on a removed one's link holds up the cutover under its own id" {
+  with_b_out_of_the_way(() => {
+    plan_and_mark(plan_json([]), [a])
+    expect remove_site(b).status() == 204
+    added_id = add_link(420_200_000).int_at("id")
+    expect added_id == 4
+    expect_to_be_held_up_by(added_id)
+
+    expect remove_site(added_id).status() == 204 and post_cutover().status() == 200
+    expect column("sites", "id") == "{a} {c}" and retuning() == "false true"
+  })
+}
+
+test "a refused cutover doesn't use up its idempotency key, and a repeat leaves a newer plan alone" {
+  with_b_out_of_the_way(() => {
+    client = admin().with_header("idempotency-key", "k")
+    plan_and_mark(plan_json([]), [a])
+    expect refusal(client.post("/systems/1/plan/cutover", "")) == "409 site_not_ready"
+    expect mark(b).status() == 200
+    done = client.post("/systems/1/plan/cutover", "")
+    expect done.status() == 200
+
+    plan_and_mark(plan_json([], tone_hz: "71.9"), [a, b])
+    repeat = client.post("/systems/1/plan/cutover", "")
+    expect repeat.status() == 200 and repeat.body == done.body
+    expect shown().json_at("tone_hz") == "67.0" and shown().json_at("plan.tone_hz") == "71.9"
+    expect marks() == "true true false"
   })
 }
 

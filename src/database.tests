@@ -4,7 +4,9 @@ import sql
 import server/scenarios
 import server/test_db
 import ./old_data { Release, insert_system }
-import ./scenes { admin, plan_json, refusal, set_up_system, test_keys, with_saved, with_server }
+import ./scenes {
+  admin, listed, plan_json, refusal, set_up_system, test_keys, with_saved, with_server,
+}
 
 with scenarios
 with Keys, keys.KeyChecks = test_keys()
@@ -65,6 +67,16 @@ test "a plan that was made unlawful by hand never goes on the air, and can be dr
       == "409 link_on_repeater_pair"
     expect admin().delete("{path}/plan").status() == 204
     expect admin().patch("{path}/sites/1", `{"antenna":"Whip"}`).status() == 200
+  })
+}
+
+test "a planned frequency that was put outside its limits by hand doesn't stop the listing" {
+  with_server(() => {
+    path = set_up_system([420_100_000])
+    _ = admin().put("{path}/plan", plan_json([]))
+    expect saves_by_hand("update plan set output_hz = 0")
+    expect admin().get(path).status() == 500
+    expect listed("planned_output_hz") == ["0"] and listed("planned_input_hz") == ["5000000"]
   })
 }
 

@@ -72,6 +72,16 @@ test "no text column lets a spreadsheet run a cell, or turn it into a number or 
   })
 }
 
+test "a date with letters gets no ', and a typed ' or a comma doesn't spare a text from one" {
+  with_server(() => {
+    _ = set_up_system([420_100_000])
+    expect_to_be_listed_as("May 5", "May 5")
+    expect_to_be_listed_as("'007", "''007")
+    expect_to_be_listed_as("1,000", "'1,000")
+    expect_to_be_listed_as("=1,=2", "'=1,=2")
+  })
+}
+
 test "a comma in a text is no reason for a ', but another separator is" {
   with_server(() => {
     _ = set_up_system([420_100_000])

@@ -147,6 +147,20 @@ test "a different pair or link on the air clears a mark, and a name or an antenn
   })
 }
 
+test "a mark outlasts disabling its site, an empty PATCH and a malformed one" {
+  with_b_out_of_the_way(() => {
+    plan_and_mark(plan_json([]), [a])
+    for (patch, status) in [
+      (`{"enabled":false}`, 200),
+      (`{"enabled":true}`, 200),
+      (`{}`, 200),
+      (`{"needs_retuning":null}`, 400),
+    ] {
+      expect change_site(a, patch).status() == status and marks() == "true false false"
+    }
+  })
+}
+
 test "a cutover doesn't undo a pair and a tone that were assigned after the marks" {
   with_b_out_of_the_way(() => {
     plan_and_mark(same_pair_plan([(a, 420_400_000)]), [a, b])

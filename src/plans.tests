@@ -6,7 +6,7 @@ import server/test_db
 import ./old_data { with_old_system }
 import ./planning {
   a, b, c, column, mark, marks, new_pair_plan, patch_in_plan, plan_and_mark, planned_links,
-  put_plan, with_three_sites,
+  put_plan, with_b_out_of_the_way, with_three_sites,
 }
 import ./scenes {
   admin, cells_under, enroll, plan_json, refusal, set_up_system, site_json, system_json, test_keys,
@@ -326,5 +326,22 @@ test "a dropped plan keeps no link from a frequency" {
     expect put_plan(new_pair_plan()).status() == 200
     expect admin().delete("/systems/1/plan").status() == 204
     expect add_link(442_200_000).status() == 201 and move_link(a, 420_200_000).status() == 200
+  })
+}
+
+// ## Requests with two faults
+
+test "a request with two faults is refused for the one that's checked first, and changes nothing" {
+  with_b_out_of_the_way(() => {
+    before = put_plan(plan_json([])).body
+    expect refusal(change_site(a, `{"link_hz":420,"needs_retuning":true}`)) == "409 site_not_ready"
+    expect refusal(change_system(`{"output_hz":420100000,"tone_hz":100.1}`))
+      == "422 tone_not_standard"
+    expect refusal(put_plan(plan_json([(9, 420_400_000)], tone_hz: "100.1"))) == "404 no_such_site"
+
+    on_the_pair = put_plan(plan_json([(a, 420), (b, 442_200_000)]))
+    expect refusal(on_the_pair) == "409 link_on_repeater_pair"
+    expect on_the_pair.text_at("error").contains("site {b} ")
+    expect shown().body == before
   })
 }

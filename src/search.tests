@@ -89,6 +89,25 @@ test "results come a page at a time" {
   })
 }
 
+fn ids(reply: Reply) -> List<Int> {
+  List.filled_by(reply.int_at("items.size"), at => reply.int_at("items.{at}.id"))
+}
+
+test "systems that share a name are paged by id, even if a page's last one is removed" {
+  with_server(() => {
+    for name in ["W7ABC", "W7ABC", "W7ABC", "K7XYZ"] {
+      expect admin().post("/systems", system_json([site_json(420_100_000)], name)).status() == 201
+    }
+
+    first = admin().get("/systems?limit=2")
+    expect names(first) == "K7XYZ W7ABC" and ids(first) == [4, 1]
+    expect admin().delete("/systems/1").status() == 204
+    second = admin().get("/systems?limit=2&after={first.text_at("next")}")
+    expect ids(second) == [2, 3] and not second.body.contains(`"next"`)
+    for limit in [0, 101] { expect admin().get("/systems?limit={limit}").status() == 400 }
+  })
+}
+
 // ## Counties that look the same
 
 // Systems 1 to 5 are named by their ids, and each has one site.

@@ -107,6 +107,17 @@ test "a site is only reached through its own system" {
   })
 }
 
+test "a site that isn't there gets 404, even if the patch is malformed too" {
+  with_server(() => {
+    path = set_up_system([420_100_000])
+    for patch in [`{"needs_retuning":null}`, `{"tone_hz":67.0}`, `[]`, `{`] {
+      expect admin().patch("{path}/sites/1", patch).status() == 400
+      expect refusal(admin().patch("{path}/sites/2", patch)) == "404 no_such_site"
+      expect refusal(admin().patch("/systems/9/sites/1", patch)) == "404 no_such_system"
+    }
+  })
+}
+
 test "each text has 1 to 100 characters, and isn't blank" {
   with_server(() => {
     path = set_up_system([420_100_000])

@@ -58,6 +58,13 @@ test "an ADMIN_TOKEN may have spaces inside it" {
   expect_to_sign_in(each(digits, "correct horse battery staple"))
 }
 
+test "an ADMIN_TOKEN that begins with hex: is taken as it's written" {
+  test_db.run(main.main, [], settings: ["ADMIN_TOKEN=hex:{digits}"], () => {
+    expect with_token("admin", "hex:{digits}").get("/accounts").status() == 200
+    expect with_token("eve", digits).get("/accounts").status() == 401
+  })
+}
+
 // A variable can't hold U+0000, so this starts after it.
 test "whatever character an ADMIN_TOKEN has, it's either refused at startup or signs in" {
   set_time_limit(5m)
