@@ -77,6 +77,17 @@ pub fn new_system(repeater: Repeater, sites: [SiteDetails]) -> System {
   system
 }
 
+// Its sites and any plan go with it.
+pub fn remove_system(edit system: System) {
+  claim succeeds == ((old system).repeater is not none)
+  claim if succeeds {
+    system.repeater is none and system.sites.is_empty() and system.plan is none
+  }
+
+  check_system_exists(system)
+  system = System {}
+}
+
 // Gives the repeater a new name, pair or tone. Every site follows, whether or not it's enabled.
 pub fn set_repeater(edit system: System, repeater: Repeater) {
   // Only a link that's on a new pair can stand in the way of a lawful assignment.
@@ -193,7 +204,7 @@ pub fn remove_site(edit system: System, id: Int) {
   claim if succeeds { not system.sites.has(id) }
   claim changes_only(old system, system, id)
 
-  _ = site_of(system, id)
+  check_site_exists(system, id)
   _ = system.sites.swap_remove(id)
   check_enabled(system)
 }
@@ -227,7 +238,7 @@ pub fn set_plan(edit system: System, plan: Plan, links: Map<Int, Hertz>) {
     }
   }
 
-  _ = repeater_of(system)
+  check_system_exists(system)
   if links.any((id, _) => not system.sites.has(id)) { fail Refusal.no_such_site }
   is_same_plan = system.plan == plan
   for id, edit site in system.sites { site = replanned(site, links.get(id), is_same_plan) }
@@ -242,7 +253,7 @@ pub fn drop_plan(edit system: System) {
     system.plan is none and every _, site in system.sites { site.plan == SitePlan {} }
   }
 
-  _ = plan_of(system)
+  check_plan_exists(system)
   system.plan = none
   for _, edit site in system.sites { site.plan = SitePlan {} }
 }
@@ -272,7 +283,7 @@ pub fn set_planned_link(edit system: System, id: Int, listed_link_hz: Hertz?) {
   claim system.is_on_the_air_as(old system)
   claim changes_only(old system, system, id)
 
-  _ = plan_of(system)
+  check_plan_exists(system)
   system.sites[id] = replanned(site_of(system, id), listed_link_hz, is_same_plan: true)
   check_plan(system)
 }
@@ -286,8 +297,8 @@ pub fn mark_site(edit system: System, id: Int, ready: Bool) {
   claim changes_only(old system, system, id)
   claim if (old system).plan_is_lawful() { system.plan_is_lawful() }
 
-  _ = plan_of(system)
-  _ = site_of(system, id)
+  check_plan_exists(system)
+  check_site_exists(system, id)
   system.sites[id].plan.ready = ready
 }
 
@@ -360,15 +371,15 @@ spec fn changes_only(before: System, after: System, id: Int) -> Bool {
   }
 }
 
-pub fn site_of(system: System, id: Int) -> Site {
-  _ = repeater_of(system)
-  system.sites.get(id) else fail Refusal.no_such_site
-}
-
 pub fn repeater_of(system: System) -> Repeater { system.repeater else fail Refusal.no_such_system }
 
+pub fn site_of(system: System, id: Int) -> Site {
+  check_site_exists(system, id)
+  system.sites[id]
+}
+
 fn plan_of(system: System) -> Plan {
-  _ = repeater_of(system)
+  check_system_exists(system)
   system.plan else fail Refusal.no_plan
 }
 
@@ -398,6 +409,20 @@ fn replanned(site: Site, listed_link_hz: Hertz?, is_same_plan: Bool) -> Site {
   is_same_link = (listed_link_hz else site.details.link_hz) == site.planned_link_hz()
   ready = site.plan.ready and is_same_plan and is_same_link
   Site { ..copy site, plan: SitePlan { listed_link_hz, ready } }
+}
+
+fn check_system_exists(system: System) {
+  if system.repeater is none { fail Refusal.no_such_system }
+}
+
+fn check_site_exists(system: System, id: Int) {
+  check_system_exists(system)
+  if not system.sites.has(id) { fail Refusal.no_such_site }
+}
+
+fn check_plan_exists(system: System) {
+  check_system_exists(system)
+  if system.plan is none { fail Refusal.no_plan }
 }
 
 fn check_repeater(repeater: Repeater) {

@@ -7,7 +7,7 @@ import server/http { Created, Patch }
 import server/verbs { Verbs }
 import ./access { Member, Trustee }
 import ./edits
-import ./linked { Repeater, SiteDetails, System }
+import ./linked { Repeater, SiteDetails }
 import ./stored
 import ./views { SystemView }
 
@@ -49,8 +49,5 @@ fn change_system(trustee: Trustee, edit tx: Tx, id: Int, patch: Patch<Repeater>)
 }
 
 fn remove_system(trustee: Trustee, edit tx: Tx, id: Int) {
-  _ = stored.update(trustee, edit tx, id, system => {
-    _ = edits.repeater_of(system)
-    system = System {}
-  })
+  _ = stored.update(trustee, edit tx, id, system => edits.remove_system(edit system))
 }
