@@ -27,6 +27,8 @@ pub type Refusal =
   | cutover_held_up(site_id: Int)
   | too_many_sites
 
+// ## The edits
+
 // Makes a system with its first sites.
 pub fn new_system(repeater: Repeater, sites: [SiteDetails]) -> System {
   claim succeeds
@@ -120,7 +122,9 @@ pub fn set_repeater(edit system: System, repeater: Repeater) {
   }
 
   system.repeater = repeater
-  for _, edit site in system.sites { site = updated(site, repeater, site.details) }
+  for _, edit site in system.sites {
+    site = without_stale_mark(site, site_with_settings_of(repeater, site.details, site.plan))
+  }
 }
 
 // The new site copies the shared settings from the repeater.
@@ -146,7 +150,7 @@ pub fn add_site(edit system: System, details: SiteDetails) {
   check_new_link(repeater, details.link_hz)
   check_link_is_free(system, details.link_hz, none)
   check_link_suits_plan(system, details.link_hz, none)
-  maps.add(edit system.sites, following(repeater, details, SitePlan {}))
+  maps.add(edit system.sites, site_with_settings_of(repeater, details, SitePlan {}))
 }
 
 // `sends_flag` is whether the trustee has just said that the site needs retuning, which `details`
@@ -183,11 +187,8 @@ pub fn set_site(edit system: System, id: Int, details: SiteDetails, sends_flag: 
   check_tuned(details)
   if details.link_hz != was.details.link_hz { check_new_link(repeater, details.link_hz) }
   check_link_is_free(system, details.link_hz, id)
-  system.sites[id] = updated(was, repeater, details)
-  if sends_flag or (details.needs_retuning and not was.details.needs_retuning) {
-    system.sites[id].plan.ready = false
-  }
-
+  changed = site_with_settings_of(repeater, details, was.plan)
+  system.sites[id] = without_stale_mark(was, changed, sends_flag: sends_flag)
   check_enabled(system)
 
   // This comes last, since only a change that's otherwise lawful clashes with the plan.
@@ -241,7 +242,10 @@ pub fn set_plan(edit system: System, plan: Plan, links: Map<Int, Hertz>) {
   check_system_exists(system)
   if links.any((id, _) => not system.sites.has(id)) { fail Refusal.no_such_site }
   is_same_plan = system.plan == plan
-  for id, edit site in system.sites { site = replanned(site, links.get(id), is_same_plan) }
+  for id, edit site in system.sites {
+    site = without_stale_mark(site, with_listed_link(site, links.get(id)), is_same_plan)
+  }
+
   system.plan = plan
   check_plan(system)
 }
@@ -284,7 +288,8 @@ pub fn set_planned_link(edit system: System, id: Int, listed_link_hz: Hertz?) {
   claim changes_only(old system, system, id)
 
   check_plan_exists(system)
-  system.sites[id] = replanned(site_of(system, id), listed_link_hz, is_same_plan: true)
+  was = site_of(system, id)
+  system.sites[id] = without_stale_mark(was, with_listed_link(was, listed_link_hz))
   check_plan(system)
 }
 
@@ -345,13 +350,15 @@ pub fn cut_over(edit system: System) {
     link_hz = site.planned_link_hz()
     is_changed = repeater != was or link_hz != site.details.link_hz
     needs_retuning = not site.plan.ready and (is_changed or site.details.needs_retuning)
-    site =
-      following(repeater, SiteDetails { ..copy site.details, link_hz, needs_retuning }, SitePlan {})
+    details = SiteDetails { ..copy site.details, link_hz, needs_retuning }
+    site = site_with_settings_of(repeater, details, SitePlan {})
   }
 
   in_the_way = system.sites.keys().filter(id => is_enabled_but_not_tuned(system.sites[id].details))
   if in_the_way.min() is some(site_id) { fail Refusal.cutover_held_up(site_id) }
 }
+
+// ## Terms for the claims
 
 spec fn has_a_plan(system: System) -> Bool {
   system.repeater is not none and system.plan is not none
@@ -371,6 +378,8 @@ spec fn changes_only(before: System, after: System, id: Int) -> Bool {
   }
 }
 
+// ## Finding and making the parts of a system
+
 pub fn repeater_of(system: System) -> Repeater { system.repeater else fail Refusal.no_such_system }
 
 pub fn site_of(system: System, id: Int) -> Site {
@@ -383,7 +392,7 @@ fn plan_of(system: System) -> Plan {
   system.plan else fail Refusal.no_plan
 }
 
-fn following(repeater: Repeater, details: SiteDetails, plan: SitePlan) -> Site {
+fn site_with_settings_of(repeater: Repeater, details: SiteDetails, plan: SitePlan) -> Site {
   Site {
     details,
     county_key: linked.county_key(details.county),
@@ -394,22 +403,40 @@ fn following(repeater: Repeater, details: SiteDetails, plan: SitePlan) -> Site {
   }
 }
 
-// A site keeps its mark if its pair, its tone and its link on the air are the same.
-fn updated(was: Site, repeater: Repeater, details: SiteDetails) -> Site {
-  ready = was.plan.ready
-    and repeater.input_hz() == was.input_hz
-    and repeater.offset_hz == was.offset_hz
-    and repeater.tone_hz == was.tone_hz
-    and details.link_hz == was.details.link_hz
-  following(repeater, details, SitePlan { ..was.plan, ready })
+fn with_listed_link(site: Site, listed_link_hz: Hertz?) -> Site {
+  Site { ..copy site, plan: SitePlan { ..site.plan, listed_link_hz } }
 }
 
-// A site keeps its mark if the planned pair and tone are the same, and so is its own planned link.
-fn replanned(site: Site, listed_link_hz: Hertz?, is_same_plan: Bool) -> Site {
-  is_same_link = (listed_link_hz else site.details.link_hz) == site.planned_link_hz()
-  ready = site.plan.ready and is_same_plan and is_same_link
-  Site { ..copy site, plan: SitePlan { listed_link_hz, ready } }
+// ## When a site loses its mark
+
+// A mark is a trustee's word that a site is ready for the plan, as the two stood at the time. Every
+// edit that alters a site or its plan asks here whether that word still holds. Otherwise a mark
+// goes only when a trustee takes it back, or when the plan is dropped or cut over.
+//
+// `is_same_plan` is whether the planned pair and tone are as they were.
+fn without_stale_mark(
+  was: Site,
+  take changed: Site,
+  is_same_plan: Bool = true,
+  sends_flag: Bool = false,
+) -> Site {
+  is_same_on_the_air = changed.input_hz == was.input_hz
+    and changed.offset_hz == was.offset_hz
+    and changed.tone_hz == was.tone_hz
+    and changed.details.link_hz == was.details.link_hz
+  is_same_in_the_plan = is_same_plan and changed.planned_link_hz() == was.planned_link_hz()
+
+  // Only `sends_flag` shows a flag that's sent again. It's true of a new flag too, but that rests
+  // on the route's reading of the request, which isn't proved. Comparing the two sites is what
+  // proves that no mark outlasts a new flag.
+  is_flagged = sends_flag or (changed.details.needs_retuning and not was.details.needs_retuning)
+
+  changed.plan.ready =
+    was.plan.ready and is_same_on_the_air and is_same_in_the_plan and not is_flagged
+  changed
 }
+
+// ## Checks, which each fail with a Refusal
 
 fn check_system_exists(system: System) {
   if system.repeater is none { fail Refusal.no_such_system }

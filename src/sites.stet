@@ -1,7 +1,8 @@
 // The routes that change a system's receiver sites.
+import json
 import maps
 import server/db { Tx }
-import server/http { Created, Patch }
+import server/http { Created, Later, Patch }
 import server/verbs { Verbs }
 import ./access { Trustee }
 import ./edits
@@ -21,19 +22,20 @@ fn add_site(trustee: Trustee, edit tx: Tx, id: Int, details: SiteDetails) -> Cre
   Created(views.of_site(site_id, saved.sites[site_id]))
 }
 
+// `body` and `patch` are the same JSON. The patch merges it and words its faults, but can't say
+// which fields were sent. It comes last, since tests make up a body for the last input.
 fn change_site(
   trustee: Trustee,
   edit tx: Tx,
   id: Int,
   site_id: Int,
+  body: Later<json.Doc>,
   patch: Patch<SiteDetails>,
 ) -> SiteView {
   saved = stored.update(trustee, edit tx, id, system => {
-    was = edits.site_of(system, site_id).details
-
-    // Only a patch that sends the flag sets it on a site that doesn't have it.
-    sends_flag = patch.applied_to(SiteDetails { ..copy was, needs_retuning: false }).needs_retuning
-    edits.set_site(edit system, site_id, patch.applied_to(was), sends_flag)
+    details = patch.applied_to(edits.site_of(system, site_id).details)
+    sends_flag = body.read().at("needs_retuning").as_bool() == true
+    edits.set_site(edit system, site_id, details, sends_flag)
   })
 
   views.of_site(site_id, saved.sites[site_id])
