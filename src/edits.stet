@@ -99,6 +99,9 @@ pub fn set_repeater(edit system: System, repeater: Repeater) {
       and tones.standard.has(repeater.tone_hz)
       and ((old system).has_the_pair_of(repeater)
         or every _, site in (old system).sites { repeater.is_clear_of(site.details.link_hz) }))
+
+  // `changes.keep_rules` claims the shared input of every change. It's claimed here too because the
+  // prover would otherwise need a long search to work it out from the loop below.
   claim if succeeds {
     system.repeater == repeater and system.sites_share_the_input()
   }

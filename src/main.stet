@@ -19,14 +19,14 @@ import ./systems
 // Every write to a system goes through the one function that's proved to keep its rules.
 claim never uses Db.write except [stored.update, accounts.add_account, accounts.remove_account]
 
-// Rule 7: a route that saves is for trustees, and only the health check is open to a stranger.
+// A route that saves is for trustees, and only the health check is open to a stranger.
 claim before http.Router.adds(_, route, _) { route.entry is :staff or not route.writes }
 
 claim before http.Router.adds(_, route, _) {
   route.entry is :credential | :staff or route.text == "GET /healthz"
 }
 
-// Rule 10: whoever writes still has their account, and keeps it until the write is saved.
+// Whoever writes still has their account, and keeps it until the write is saved.
 claim before Db.write inside db.change { access.hold_account returned _ }
 
 fn add_routes(edit router: http.Router<Text>) {

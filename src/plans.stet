@@ -7,6 +7,7 @@ import server/http
 import server/verbs { Verbs }
 import ./access { Trustee }
 import ./bands { Hertz }
+import ./changes { Mark }
 import ./edits
 import ./linked { Plan }
 import ./stored
@@ -53,7 +54,7 @@ fn change_site_plan(
     fail error.bad_request("send link_hz, ready or both")
   }
 
-  mark = patch.ready.map(ready => stored.Mark { site_id, ready })
+  mark = patch.ready.map(ready => Mark { site_id, ready })
   saved = stored.update(trustee, edit tx, id, mark, system => {
     if patch.link_hz is some(link_hz) { edits.set_planned_link(edit system, site_id, link_hz) }
   })
