@@ -118,8 +118,8 @@ pub fn keep_rules(
 
   change(edit system)
 
-  // `mark_site` claims only that a lawful plan stays lawful, so the prover has to be shown first
-  // that `change` left it so.
+  // `mark_site` claims to leave a lawful plan only if it's given one. This step says that it is,
+  // which shortens the prover's search.
   prove if (old system).is_valid() { system.plan_is_lawful() }
   if mark is some(given) { edits.mark_site(edit system, given.site_id, given.ready) }
 }
