@@ -1,5 +1,6 @@
 // The coordinator's listing, which has a row for every site of every system.
 import csv
+import json { Json }
 import sql { Row }
 import server/db
 import server/http
@@ -14,19 +15,19 @@ pub fn add_routes(edit router: http.Router<Text>) {
   router.read("GET /listing.csv", download_listing)
 }
 
+// One site's row.
 data Entry is Row {
   system_id: Int,
   system_name: Text,
   output_hz: Int,
   id: Int,
   site: Site,
-
-  // These are all none if the system has no plan.
-  planned_output_hz: Int?,
-  planned_offset_hz: Int?,
-  planned_input_hz: Int?,
-  planned_tone_hz: Tone?,
+  plan: json.AsText<ListedPlan>?,  // A row can't have an optional record, except as JSON.
 }
+
+// This has none of a `linked.Plan`'s limits, so that one plan that was broken by hand doesn't stop
+// the whole listing.
+data ListedPlan is Json { output_hz: Int, offset_hz: Int, tone_hz: Tone }
 
 // Each column's heading, and what a spreadsheet has to be kept from doing to its cells.
 table Column        | format: csv.ColumnFormat {
@@ -70,17 +71,18 @@ fn Entry.cell(self, column: Column) -> Text {
     :link_hz => "{@site.details.link_hz}"
     :enabled => yes_or_no(@site.details.enabled)
     :needs_retuning => yes_or_no(@site.details.needs_retuning)
-    :planned_output_hz => @planned_output_hz.map(hz => "{hz}") else ""
-    :planned_offset_hz => @planned_offset_hz.map(hz => "{hz}") else ""
-    :planned_input_hz => @planned_input_hz.map(hz => "{hz}") else ""
-    :planned_tone_hz => @planned_tone_hz.map(hz => "{hz}") else ""
-    :planned_link_hz => @if_planned("{@site.planned_link_hz()}")
-    :ready => @if_planned(yes_or_no(@site.plan.ready))
+    :planned_output_hz => @if_planned(plan => "{plan.output_hz}")
+    :planned_offset_hz => @if_planned(plan => "{plan.offset_hz}")
+    :planned_input_hz => @if_planned(plan => "{plan.output_hz + plan.offset_hz}")
+    :planned_tone_hz => @if_planned(plan => "{plan.tone_hz}")
+    :planned_link_hz => @if_planned(_ => "{@site.planned_link_hz()}")
+    :ready => @if_planned(_ => yes_or_no(@site.plan.ready))
   }
 }
 
-fn Entry.if_planned(self, take cell: Text) -> Text {
-  if @planned_output_hz is none { "" } else { cell }
+// The cell is empty if the system has no plan.
+fn Entry.if_planned(self, cell: fn(ListedPlan) -> Text) -> Text {
+  if @plan is some(plan) { cell(plan.value) } else { "" }
 }
 
 fn yes_or_no(is_so: Bool) -> Text {
@@ -94,14 +96,17 @@ fn download_listing(coordinator: Coordinator) -> http.Response {
   // Excel needs the byte-order mark, to show letters outside ASCII.
   var file = "\u{feff}"
   file.add(line_for(edit sheet, Column.all.map(column => copy column.name)))
+
+  // `materialized` has Postgres write a plan's JSON once, and not again for each of its sites.
   db.each_batch(
     """
+      with planned as materialized (
+        select repeater_id, to_json(plan) as plan from {access.plans(coordinator.caller)})
       select site.*, repeater.id as system_id, repeater.name as system_name, repeater.output_hz,
-        plan.output_hz as planned_output_hz, plan.offset_hz as planned_offset_hz,
-        plan.output_hz + plan.offset_hz as planned_input_hz, plan.tone_hz as planned_tone_hz
+        planned.plan
       from {access.sites(coordinator.caller)}
       join {access.repeaters(coordinator.caller)} on repeater.id = site.repeater_id
-      left join {access.plans(coordinator.caller)} on plan.repeater_id = repeater.id
+      left join planned on planned.repeater_id = repeater.id
       order by repeater.output_hz, repeater.id, site.id
       """,
     (batch: List<Entry>) => {
