@@ -119,35 +119,42 @@ fn download_listing(coordinator: Coordinator) -> http.Response {
   http.user_file_download(sheets.content_type, "listing.csv", file.into_bytes())
 }
 
-// `sheet` marks what looks like a formula after any separator in a cell, in case the spreadsheet is
-// set to that one. This takes out the marks after a comma, since one that's set to the comma keeps
-// a quoted cell whole. The sheet adds no comma inside a cell, so its pieces match the cells' own.
+// ## Writing a line
+
+// `sheet` adds a ' before what looks like a formula after any separator in a cell, in case the
+// spreadsheet is set to that one. None is needed after a comma, since a spreadsheet that's set to
+// the comma keeps a quoted cell whole. The csv library has no way to leave those out.
 fn line_for(edit sheet: csv.Writer, cells: [Text]) -> Text {
   sheet.write_row(cells)
-  written = sheet.take_text()
-  if not cells.any(cell => cell.has(',')) { return written }
+  line = sheet.take_text()
+  if not cells.any(cell => cell.has(',')) { return line }
+  without_apostrophes_added_after_commas(line, cells)
+}
 
-  var pieces = written.split(','), line = ""
+// `line` was written from `cells`. The sheet adds no comma inside a cell, so splitting both at
+// every comma gives pieces that match, one for one.
+fn without_apostrophes_added_after_commas(line: Str, cells: [Text]) -> Text {
+  var pieces = line.split(','), kept = ""
   for cell in cells {
     for at, typed in cell.split(',').list() {
-      piece = pieces.next() else panic("the sheet keeps every comma")
-      if at > 0 and leading_apostrophes(piece) > leading_apostrophes(typed) {
-        mark = piece.skip(0, "\"")
-        line.add(piece[..mark])
-        line.add(piece[mark + 1..])
+      written = pieces.next() else panic("the sheet keeps every comma")
+      if at > 0 and leading_apostrophes(written) > leading_apostrophes(typed) {
+        apostrophe_at = written.skip(0, "\"")
+        kept.add(written[..apostrophe_at])
+        kept.add(written[apostrophe_at + 1..])
       } else {
-        line.add(piece)
+        kept.add(written)
       }
 
-      line.push(',')
+      kept.push(',')
     }
   }
 
-  _ = line.pop()  // No comma follows the last piece.
-  line
+  _ = kept.pop()  // No comma follows the last piece.
+  kept
 }
 
-// A mark goes after any quotes, and beside any ' that was typed.
+// The sheet puts its ' after any opening quotes, and beside any ' that was typed.
 fn leading_apostrophes(piece: Str) -> Int {
   start = piece.skip(0, "\"")
   piece.skip(start, "'") - start

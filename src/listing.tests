@@ -62,7 +62,7 @@ fn expect_to_be_listed_as(text: Str, cell: Str) {
   ]
 }
 
-// The sheet marks such a cell with a ', which makes a spreadsheet show it as it was typed.
+// Such a cell gets a ' at its start. A spreadsheet then takes it for text, though most show the '.
 test "no text column lets a spreadsheet run a cell, or turn it into a number or a date" {
   with_server(() => {
     _ = set_up_system([420_100_000])
@@ -97,7 +97,7 @@ test "a comma in a text is no reason for a ', but another separator is" {
   })
 }
 
-// Every text of up to four of the characters that bear on a mark, apart from the blank ones.
+// Every text of up to four of the characters that bear on a ', apart from the blank ones.
 fn short_texts() -> List<Text> {
   var texts = List<Text>(), last: List<Text> = [""]
   for _ in 0..4 {
@@ -109,25 +109,25 @@ fn short_texts() -> List<Text> {
 }
 
 // Returns the places in `text` at which `cell` has an extra '. It may differ in nothing else.
-fn marks_in(cell: Str, text: Str) -> List<Int> {
-  var marks = List<Int>(), at = 0
+fn added_apostrophes(cell: Str, text: Str) -> List<Int> {
+  var places = List<Int>(), at = 0
   for byte in cell.bytes {
     if text.get(at) == byte {
       at += 1
     } else {
       expect byte == '\''
-      marks.push(at)
+      places.push(at)
     }
   }
 
   expect at == text.size
-  marks
+  places
 }
 
-fn usual_marks_in(text: Str) -> List<Int> {
+fn apostrophes_from_the_library(text: Str) -> List<Int> {
   var sheet = csv.Writer.for_people(',', [:words])
   sheet.write_cell(text)
-  marks_in(csv.rows(sheet.take_text(), ',')[0][0], text)
+  added_apostrophes(csv.rows(sheet.take_text(), ',')[0][0], text)
 }
 
 // Adds a site for every four texts, and returns the listing.
@@ -146,16 +146,16 @@ fn listing_of(texts: [Text]) -> Text {
   admin().get("/listing.csv").body
 }
 
-test "each short text has the csv library's marks, less those after a comma, and none can run" {
+test "each short text gets a ' where the csv library adds one, but not after a comma, and none can run" {
   set_time_limit(5m)
   with_server(() => {
     texts = short_texts()
     listing = listing_of(texts)
     cells = cells_under(site_texts, listing).flat_map(row => copy row)
     for at, text in texts {
-      wanted = usual_marks_in(text)
-        .filter(mark => not text[..mark].replace("\"", "").replace("'", "").ends_with(","))
-      expect (text, marks_in(cells[at], text)) == (text, wanted)
+      wanted = apostrophes_from_the_library(text)
+        .filter(place => not text[..place].replace("\"", "").replace("'", "").ends_with(","))
+      expect (text, added_apostrophes(cells[at], text)) == (text, wanted)
     }
 
     // A spreadsheet that's set to another separator may split a cell wherever it finds one.
