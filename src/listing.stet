@@ -97,16 +97,19 @@ fn download_listing(coordinator: Coordinator) -> http.Response {
   var file = "\u{feff}"
   file.add(line_for(edit sheet, Column.all.map(column => copy column.name)))
 
-  // `materialized` has Postgres write a plan's JSON once, and not again for each of its sites.
+  // In this subquery Postgres builds a plan's JSON once. `to_json` would run again for each site,
+  // and a `with` would keep the sites from being read in parallel.
   db.each_batch(
     """
-      with planned as materialized (
-        select repeater_id, to_json(plan) as plan from {access.plans(coordinator.caller)})
       select site.*, repeater.id as system_id, repeater.name as system_name, repeater.output_hz,
         planned.plan
       from {access.sites(coordinator.caller)}
       join {access.repeaters(coordinator.caller)} on repeater.id = site.repeater_id
-      left join planned on planned.repeater_id = repeater.id
+      left join (
+        select repeater_id,
+          json_build_object(
+            'output_hz', output_hz, 'offset_hz', offset_hz, 'tone_hz', tone_hz) as plan
+        from {access.plans(coordinator.caller)}) as planned on planned.repeater_id = repeater.id
       order by repeater.output_hz, repeater.id, site.id
       """,
     (batch: List<Entry>) => {
