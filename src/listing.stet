@@ -17,7 +17,7 @@ pub fn add_routes(edit router: http.Router<Text>) {
 
 // One site's row.
 data Entry is Row {
-  system_id: Int,
+  repeater_id: Int,
   system_name: Text,
   output_hz: Int,
   id: Int,
@@ -56,7 +56,7 @@ table Column        | format: csv.ColumnFormat {
 
 fn Entry.cell(self, column: Column) -> Text {
   match column {
-    :system_id => "{@system_id}"
+    :system_id => "{@repeater_id}"
     :system => @system_name
     :band => bands.band_of(@output_hz)?.label else ""
     :output_hz => "{@output_hz}"
@@ -101,8 +101,7 @@ fn download_listing(coordinator: Coordinator) -> http.Response {
   // and a `with` would keep the sites from being read in parallel.
   db.each_batch(
     """
-      select site.*, repeater.id as system_id, repeater.name as system_name, repeater.output_hz,
-        planned.plan
+      select site.*, repeater.name as system_name, repeater.output_hz, planned.plan
       from {access.sites(coordinator.caller)}
       join {access.repeaters(coordinator.caller)} on repeater.id = site.repeater_id
       left join (
@@ -130,7 +129,7 @@ fn download_listing(coordinator: Coordinator) -> http.Response {
 fn line_for(edit sheet: csv.Writer, cells: [Text]) -> Text {
   sheet.write_row(cells)
   line = sheet.take_text()
-  if not cells.any(cell => cell.has(',')) { return line }
+  if not line.has('\'') or not cells.any(cell => cell.has(',')) { return line }
   without_apostrophes_added_after_commas(line, cells)
 }
 
@@ -138,8 +137,9 @@ fn line_for(edit sheet: csv.Writer, cells: [Text]) -> Text {
 // every comma gives pieces that match, one for one.
 fn without_apostrophes_added_after_commas(line: Str, cells: [Text]) -> Text {
   var pieces = line.split(','), kept = ""
+  kept.reserve(line.size + 1)
   for cell in cells {
-    for at, typed in cell.split(',').list() {
+    for at, typed in cell.split(',') {
       written = pieces.next() else panic("the sheet keeps every comma")
       if at > 0 and leading_apostrophes(written) > leading_apostrophes(typed) {
         apostrophe_at = written.skip(0, "\"")
