@@ -1,45 +1,101 @@
 # Linked Receiver System Editor
 
-An HTTP service on Postgres that keeps a club's wide-area repeaters. A repeater and its voting
-receiver sites are edited as one record, so every site stays on the same input frequency, offset and
-access tone. A trustee can plan a new pair, and cut over when the sites are ready. Members search
-the systems, and the coordinator downloads a listing.
+This is an HTTP service for a radio club that runs wide-area repeaters. Such a repeater listens
+through several receiver sites on hilltops, and each site sends what it hears to the controller over
+a radio link. Every site has to listen on the same input frequency, for the same access tone.
 
-## Running it
-Build it with `stet build`, which writes tmp/main. It needs a UTF8 database on Postgres 14 or
-later, and makes its own tables. The environment variable ADMIN_TOKEN signs in as a trustee. The
-server refuses to start if that's under 16 bytes, begins or ends with a space, or has a control
-character anywhere, such as a newline.
+The service keeps a repeater and its sites in Postgres as one record, called a *system*. When the
+club is assigned a new *pair*, which is an output frequency and the offset to its input, the trustee
+changes it once and every site follows. A trustee can also plan a new pair, and cut over when the
+sites are ready. Members search the systems, and the coordinator downloads a listing of them.
 
-    export ADMIN_TOKEN=$(openssl rand -hex 16)
-    STET_MEMORY=512M DATABASE_URL=postgres://localhost/repeaters tmp/main &
+## A first run
+You need `stet`, Postgres 14 or later, `openssl`, `jq`, and `curl` 7.82 or later. Run these commands
+in one shell, from the project's top folder. They build the server, start it on a new, empty
+database, and wait until it answers. ADMIN_TOKEN signs you in as a trustee.
 
-It listens on 127.0.0.1:8080, unless you set HOST or PORT. Set HOSTS to the names that it's called by.
+```sh
+stet build
+export ADMIN_TOKEN=$(openssl rand -hex 16)
+DATA=$(mktemp -d) kit/bin/with-database tmp/main > server.log 2>&1 &
+curl -s -o /dev/null --retry 60 --retry-delay 1 --retry-connrefused 127.0.0.1:8080/healthz
+api() { curl -s -H "Authorization: Bearer $ADMIN_TOKEN" "127.0.0.1:8080$@"; }
+```
 
-**To upgrade,** stop every old copy first. One that's still running would keep marks that it should
-clear, miss counties in searches, and get 500 when it saves some. If it's from before plans, it
-would also change links with no regard for a plan. It can't restart once the tables are upgraded.
+Add a system on 146.940 MHz with one site. Frequencies are in hertz. Here `jq` picks out a few
+fields of each reply.
 
-The upgrade keeps every mark, since nothing records what happened to a site after it was marked. So
-check a plan's older marks before its cutover. If ADMIN_TOKEN was a file in /run/secrets, set the
-variable instead.
+```sh
+api /systems --json '{"name": "W7ABC", "output_hz": 146940000, "offset_hz": -600000,
+  "tone_hz": 100.0, "sites": [{"location": "Tiger Mountain", "county": "King",
+  "antenna": "Four dipoles", "link_path": "Yagi to the main site", "link_hz": 420100000}]}' |
+  jq -c '{id, band, output_hz, input_hz}'
+```
+```text
+{"id":1,"band":"2m","output_hz":146940000,"input_hz":146340000}
+```
+
+Add a second site. It copies the input, the offset and the tone from its system.
+
+```sh
+api /systems/1/sites --json '{"location": "Gold Mountain", "county": "Kitsap",
+  "antenna": "Collinear", "link_path": "Yagi across the sound", "link_hz": 420200000}' |
+  jq -c '{id, input_hz, offset_hz}'
+```
+```text
+{"id":2,"input_hz":146340000,"offset_hz":-600000}
+```
+
+Now give the system a new pair and tone. Both sites follow.
+
+```sh
+api /systems/1 -X PATCH --json '{"output_hz": 147080000, "offset_hz": 600000, "tone_hz": 103.5}' |
+  jq -c '.sites[] | {location, input_hz, offset_hz, tone_hz}'
+```
+```text
+{"location":"Tiger Mountain","input_hz":147680000,"offset_hz":600000,"tone_hz":103.5}
+{"location":"Gold Mountain","input_hz":147680000,"offset_hz":600000,"tone_hz":103.5}
+```
+
+From here you can search, download the listing, or give a member a token. When you're done,
+`kill $!` stops the server and its database.
+
+```sh
+api '/systems?band=2m&county=kitsap'
+api /listing.csv
+api /accounts --json '{"name": "Ann", "role": "member"}'
+```
+
+## Running it for a club
+Give the server a UTF8 database on Postgres 14 or later, and it makes its own tables.
+
+    STET_MEMORY=512M DATABASE_URL=postgres://localhost/repeaters tmp/main
+
+It listens on 127.0.0.1:8080, unless you set HOST or PORT. Set HOSTS to the names that it's called
+by. It refuses to start if the environment variable ADMIN_TOKEN is under 16 bytes, begins or ends
+with a space, or has a control character anywhere, such as a newline.
 
 **Limit its memory** with STET_MEMORY, as above. Otherwise it may use all of the machine's or the
 container's. Each listing stays in memory until its client has read it, and 60 unread ones have held
 2.5 GB. With 512M, the largest listing still downloads, and those that don't fit get 503 while the
 other routes keep working. In a container, set it to two thirds of the container's limit.
 
-    api() { curl -s -H "Authorization: Bearer $ADMIN_TOKEN" "127.0.0.1:8080$@"; }
+**After you remove a trustee, go through `GET /accounts`.** The accounts that they added still work,
+they saw each one's token, and nothing records who added which. Remove any that you don't know, and
+replace any whose token they may have kept. If they knew ADMIN_TOKEN, restart the server with a new
+one.
 
-    api /systems --json '{"name": "W7ABC", "output_hz": 146940000, "offset_hz": -600000,
-      "tone_hz": 100.0, "sites": [{"location": "Tiger Mountain", "county": "King",
-      "antenna": "Four dipoles", "link_path": "Yagi to the main site", "link_hz": 420100000}]}'
-    api /systems/1/sites --json '{"location": "Gold Mountain", "county": "Kitsap",
-      "antenna": "Collinear", "link_path": "Yagi across the sound", "link_hz": 420200000}'
-    api /systems/1 -X PATCH --json '{"output_hz": 147080000, "offset_hz": 600000, "tone_hz": 103.5}'
-    api '/systems?band=2m&county=kitsap'
-    api /listing.csv
-    api /accounts --json '{"name": "Ann", "role": "member"}'
+**A restored backup lets back in a trustee who was removed after it was made.** So after a restore,
+go through `GET /accounts` and remove them again. The log doesn't say which accounts were removed.
+
+**To upgrade,** stop every old copy first. One that's still running would keep sites marked as ready
+when it shouldn't, miss counties in searches, and get 500 when it saves some. If it's from before
+plans, it would also change links with no regard for a plan. It can't restart once the tables are
+upgraded.
+
+The upgrade keeps every mark, since nothing records what happened to a site after it was marked. So
+check a plan's older marks before its cutover. If ADMIN_TOKEN was a file in /run/secrets, set the
+variable instead.
 
 ## Routes
 The roles are `member`, `coordinator` and `trustee`, and each may do all that those before it may.
@@ -63,16 +119,16 @@ The roles are `member`, `coordinator` and `trustee`, and each may do all that th
 | `GET /accounts`, `DELETE /accounts/:id` | trustee | Lists the accounts, or removes one and ends its token |
 | `GET /healthz` | anyone | Says whether the server is taking requests. It doesn't ask the database |
 
-A list has up to 100 `items`, or `limit` of them. Pass its `next` as `after` to get more. A write
-that's sent again with the same `Idempotency-Key` header isn't done twice. A text has up to 100
-characters, a system up to 100 sites, and the club up to 200 systems.
+A list has up to 100 `items`, or `limit` of them. Pass its `next` as `after` to get more. A text has
+up to 100 characters, a system up to 100 sites, and the club up to 200 systems.
 
-**After you remove a trustee, go through `GET /accounts`.** The accounts that they added still work,
-and they saw each one's token. Remove any that you don't know, and replace any whose token they may
-have kept. If they knew ADMIN_TOKEN, restart the server with a new one.
+**A write that got 503 may have been saved.** So send each write with an `Idempotency-Key` header of
+its own, and retry it with the same one. A write that's repeated with its key isn't done twice.
 
 A malformed request gets 400. A pair, tone or link that isn't allowed gets 422, and a change that
 clashes with the rest of its system or a quota gets 409, each with an `error` and a `code`.
+
+These are the bands and the offsets that each allows, which are the usual ones in the United States.
 
 | Band | MHz | Offsets |
 |-|-|-|
@@ -108,34 +164,40 @@ its `link_hz` gets a different value. The pair is compared with every link when 
 offset does.
 
 ## Plans
-A system may have one plan, which changes nothing on the air or in searches until its cutover.
+A plan is for a change that needs someone to visit the sites first. A system may have one, which
+changes nothing on the air or in searches until its cutover. These requests go on from the first
+run. They plan a new pair and a new link for site 2, mark site 1 as ready, disable site 2 since
+nobody could reach it, and cut over.
 
-    api /systems/1/plan -X PUT --json '{"output_hz": 442200000, "offset_hz": 5000000,
-      "tone_hz": 67.0, "links": [{"site_id": 2, "link_hz": 420300000}]}'
-    api /systems/1/plan/sites/2 -X PATCH --json '{"link_hz": 420400000}'
-    api /systems/1/plan/sites/1 -X PATCH --json '{"ready": true}'
-    api /systems/1/sites/2 -X PATCH --json '{"enabled": false}'
-    api /systems/1/plan/cutover -X POST
+```sh
+api /systems/1/plan -X PUT --json '{"output_hz": 442200000, "offset_hz": 5000000,
+  "tone_hz": 67.0, "links": [{"site_id": 2, "link_hz": 420300000}]}'
+api /systems/1/plan/sites/2 -X PATCH --json '{"link_hz": 420400000}'
+api /systems/1/plan/sites/1 -X PATCH --json '{"ready": true}'
+api /systems/1/sites/2 -X PATCH --json '{"enabled": false}'
+api /systems/1/plan/cutover -X POST
+```
 
 **What's planned.** A site that `links` doesn't list has whatever link it has on the air as its
 planned one. The planned pair, tone and links are judged together by the rules above, and not
 against those on the air, so two links can swap. An old link gets no allowance here. While there's a
 plan, a new site or a changed link that would make it unlawful gets 409 `clashes_with_plan`. A PATCH
-of the system leaves the planned pair, tone and links alone. Without a plan, the last three of its
-routes get 404 `no_plan`.
+of the system leaves the planned pair, tone and links alone. Without a plan, dropping it, changing a
+site's part in it and cutting over each get 404 `no_plan`.
 
 **One site's planned link.** PATCH the site in the plan with a `link_hz` to list it, even on the
 link that it has on the air, or with null to take it off the list. The planned link that results is
 judged as a PUT would judge it, and a refusal saves neither it nor a `ready` beside it. A later PUT
 still replaces the whole list.
 
-**Ready sites.** Every site begins not ready. It loses its mark when the planned pair, the planned
-tone or its own planned link gets a different value, even by a PATCH that leaves `ready` out. If
-it's already set for its new link, send `"ready": true` with that link.
+**Ready sites.** A *mark* is a trustee's word that a site is ready for the plan, and every site
+begins without one. A site loses its mark when the planned pair, the planned tone or its own planned
+link gets a different value, even by a PATCH that leaves `ready` out. If it's already set for its
+new link, send `"ready": true` with that link.
 
-It also loses its mark when its pair, tone or link on the air gets a different value. So a changed
-output, offset or tone clears every mark in the system, and a changed link clears that site's, even
-if the plan lists it. Changing it back restores no mark.
+It also loses its mark when its pair, tone or link on the air gets a different value, even the
+planned one. So a changed output, offset or tone clears every mark in the system, and a changed link
+clears that site's, even if the plan lists it. Changing it back restores no mark.
 
 A PATCH of the site that sends `"needs_retuning": true` clears its mark too, even if it was flagged
 already. Sending false doesn't. A flagged site can be marked afterwards.
@@ -151,15 +213,19 @@ lowest such id. So mark that site, or disable it. Once it's retuned, PATCH it wi
 a plan.
 
 ## Texts in the listing
-A text is listed as it was typed, except that a ' is added, which most spreadsheets show:
-- At its start, if a spreadsheet would run it, or take it for a number or a date in figures. So
-  `=1+1` is listed as `'=1+1`, and `007` as `'007`.
-- Before what looks like a formula after a semicolon, a tab or a line break. So `x;=1+1` is listed
-  as `x;'=1+1`, which protects a spreadsheet that's set to another separator.
+A text is listed as it was typed, except that a ' is added in two places. Most spreadsheets show it.
+- One goes at the start of a text that a spreadsheet would run, or take for a number or a date in
+  figures. So `=1+1` is listed as `'=1+1`, and `007`, `3-4` and `47.49,-121.95` get one too. A date
+  or a time with letters, such as `May 5` or `1 PM`, gets none, and a spreadsheet may convert it.
+- One goes before what looks like a formula after a semicolon, a tab or a line break. So `x;=1+1` is
+  listed as `x;'=1+1`, which protects a spreadsheet that's set to another separator.
 
 A comma inside a text is never a reason for one, so `Tiger Mountain (47.49,-121.95)` is unchanged.
 
-## How sure it is
+## What's proved, and what's only tested
+`stet prove` checks the proofs, which cover every input. `stet test --scripts` runs the tests, which
+cover only the cases that they try.
+
 **Proved.** If a system keeps these seven rules, it still does after any change that a route makes:
 - Every site has the repeater's offset, and an input of the output plus that offset.
 - Every site has the repeater's tone, which is in the tone table.
@@ -213,22 +279,22 @@ printable ASCII from its search key. It doesn't know the band plan, the tone tab
 Links or for a plan and its marks, the limits on a text or a frequency, or the key of any other
 county, such as Doña Ana.
 
-**Only tested.**
-- The 50 tones, against a second listing.
-- Reading requests, merging a PATCH, replies, searches and the listing, which are compared with a
-  plain list of systems on generated requests.
-- That sending `"needs_retuning": true` clears the mark of a site that's already flagged.
-- Which status and code a refusal gets, which site it names, and that no plan lists a site twice.
-- That a system saved before the rules for links is still shown, found, listed and removed, and that
-  the upgrade leaves it with no plan and no site that needs retuning.
-- Which spellings of a county match, and that the upgrade refiles the sites that were already saved.
-- That the listing marks a text that a spreadsheet would run, or would take for a number or for a
-  date in figures, and adds no ' after a comma. A date or a time with letters, such as May 5, isn't
-  marked.
-- Signing in, roles, and refusing to start with an ADMIN_TOKEN that's short or couldn't sign in.
-- That removing a trustee waits for any change that they have under way, and stops any later one.
-- That no token is stored or logged, that a stranger can't tell when a system is added, and that
-  only a trustee can tell when an account is.
-- That a refused request saves nothing.
-- Loading and saving, including changes that race, are repeated or are cut off by a crash, and the
-  limit of 200 systems.
+**Only tested.** No proof covers any of these:
+- The 50 tones match a second listing of them.
+- Reading requests, merging a PATCH, replies, searches and the listing agree with a plain list of
+  systems, on generated requests.
+- Sending `"needs_retuning": true` clears the mark of a site that's already flagged.
+- A refusal has the right status and code, and names the right site. No plan lists a site twice.
+- A system that was saved before the rules for links is still shown, found, listed and removed. The
+  upgrade leaves it with no plan, and no site that needs retuning.
+- The spellings of a county match as described, and the upgrade refiles the sites that were already
+  saved.
+- The listing adds a ' just where "Texts in the listing" says.
+- A token signs in with its own role, and the server refuses to start with an ADMIN_TOKEN that's
+  short or couldn't sign in.
+- Removing a trustee waits for any change that they have under way, and stops any later one.
+- No token is stored or logged. A stranger can't tell when a system is added, and only a trustee can
+  tell when an account is.
+- A refused request saves nothing.
+- A system is loaded and saved whole, even when changes race, are repeated or are cut off by a
+  crash. The club can't pass 200 systems.
